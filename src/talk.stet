@@ -1,0 +1,61 @@
+// Handles one visitor's connection.
+import net
+import server/listener
+import ./grid { height, width }
+import ./protocol
+import ./state { database }
+import ./view
+
+const max_line_size = 1_024
+
+pub const options: listener.Options = listener.Options {
+  idle_timeout: 6h,  // Visitors watch paint dry here.
+  request_read_timeout: 5m,
+  shutdown_timeout: 4s,
+}
+
+const welcome: Text = """
+  Welcome to the Red Cabbage Mural, a sheet of {width} by {height} squares that everyone shares.
+  Type look to see it, or help to learn how to paint.
+  """
+
+pub fn handle_connection(edit connection: listener.Connection) {
+  reply(edit connection, welcome)
+  loop {
+    connection.mark_idle()  // A shutdown doesn't wait for a visitor who is between commands.
+    line = connection.read_line(max_line_size) catch :too_long {
+      connection.skip_line()
+      reply(edit connection, "Sorry: a line can have at most {max_line_size} bytes.")
+      continue
+    }
+
+    if line.trim().is_empty() { continue }
+    request = protocol.parse(line) catch mistake {
+      reply(edit connection, "Sorry: {mistake.advice()}")
+      continue
+    }
+
+    reply(edit connection, answer(request))
+    if request is :quit { return }
+  }
+}
+
+// An empty line ends each reply, and no reply has one inside it.
+fn reply(edit connection: listener.Connection, text: Str) { connection.send("{text}\n\n") }
+
+fn answer(request: protocol.Request) -> Text {
+  match request {
+    :look => view.in_letters(database.state().sheet)
+    :help => protocol.help
+    :quit => "Goodbye."
+  }
+}
+
+pub fn send_goodbye(socket: net.Conn, reason: listener.EndReason) {
+  match reason {
+    :full => _ = Net.write(socket, "Sorry: the room is full. Come back later.\n\n")
+    :idle => _ = Net.write(socket, "You've been quiet for a long time. Goodbye.\n\n")
+    :draining => _ = Net.write(socket, "The mural is closing for now. Goodbye.\n\n")
+    :too_long | :stopped(_) | :closed | :aborted => {}
+  }
+}
