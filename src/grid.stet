@@ -14,3 +14,35 @@ pub data Spot { x: Column, y: Row }
 pub type Index = Int where 0 <= it < area
 
 pub fn Spot.index(self) -> Index { (@y - 1) * width + @x - 1 }
+
+// The squares on straight lines from each corner to the next. Each is listed once, even where the
+// path crosses itself.
+pub fn path_through(corners: [Spot]) -> List<Spot> {
+  var spots = Set.of(corners.first_items(1))
+  for i in 1..corners.size {
+    (from, to) = (corners[i - 1], corners[i])
+    steps = max((to.x - from.x).abs(), (to.y - from.y).abs())
+    for step in 1..=steps {
+      x = part_way(from.x, to.x, step, steps)
+      y = part_way(from.y, to.y, step, steps)
+      spots.add(Spot { x, y })
+    }
+  }
+
+  spots.keys()
+}
+
+// Rounds to the nearest, and a half upward, so a line is the same from either end.
+fn part_way(from: Int, to: Int, step: Int, steps: Int) -> Int {
+  from + (2 * (to - from) * step + steps).floor_div(2 * steps)
+}
+
+// The squares of the rectangle that has these opposite corners.
+pub fn rectangle(a: Spot, b: Spot) -> List<Spot> {
+  var spots = List<Spot>()
+  for y in min(a.y, b.y)..=max(a.y, b.y) {
+    for x in min(a.x, b.x)..=max(a.x, b.x) { spots.push(Spot { x, y }) }
+  }
+
+  spots
+}

@@ -1,5 +1,6 @@
 // These tests run the real main on a simulated network, disk and clock.
-import server/scenarios { checkpoint, send_sigterm, write_bytes }
+import tasks
+import server/scenarios { checkpoint, power_loss, send_sigterm, set_disk_fault, start, write_bytes }
 
 with scenarios
 
@@ -14,6 +15,9 @@ fn say(visitor: Str, line: Str) -> Text {
   if not received.starts_with("Welcome") { return received.trim_end() }
   (received.cut_text("\n\n").1 else "").trim_end()
 }
+
+// The letters of one row of the sheet, as this visitor sees it.
+fn row(visitor: Str, y: Int) -> Text { say(visitor, "look").lines()[y][3..].replace(" ", "") }
 
 test "a visitor is welcomed, sees a blank sheet and leaves" {
   with_server(() => {
@@ -45,5 +49,81 @@ test "a shutdown says goodbye to an idle visitor, and doesn't wait for them" {
     expect since.exit_codes() == [0]
     expect checkpoint().at - since.at < 1_000
     expect write_bytes("ann", "", 1s).bytes() == "The mural is closing for now. Goodbye.\n\n"
+  })
+}
+
+test "visitors see each other's strokes" {
+  with_server(() => {
+    expect say("ann", "lemon 1 2 6 2") == "Put lemon on 6 squares."
+    expect say("bob", "soda fill 5 1 8 2") == "Put soda on 8 squares."
+    expect row("cy", 1).starts_with("....GGGG..")
+    expect row("cy", 2).starts_with("PPPP..GG..")
+  })
+}
+
+test "two patches of the same color react differently to the next drop" {
+  with_server(() => {
+    blank = say("bob", "look")
+    expect say("ann", "buffer 2 1") == "Put buffer on 1 square."
+    expect say("bob", "look") == blank
+    _ = say("bob", "lemon 1 1 3 1")
+    expect row("bob", 1).starts_with("P.P.")
+  })
+}
+
+test "a visitor is told of drops that didn't soak in" {
+  with_server(() => {
+    for _ in 0..5 { _ = say("ann", "buffer 1 1") }
+    expect say("ann", "buffer 1 1 3 1")
+      == "Put buffer on 2 squares. It ran off 1 square that could hold no more."
+  })
+}
+
+test "a web page can't paint by posting to the port" {
+  with_server(() => {
+    _ = write_bytes("browser", "POST / HTTP/1.1\r\nHost: localhost\r\n\r\nlemon 1 1\n", 1s)
+    expect row("ann", 1).starts_with("..")
+  })
+}
+
+test "when visitors paint at once, every stroke lands exactly once" {
+  with_server(() => {
+    simulate(only: [], () => {
+      strokes = ["lemon 1 1 4 1", "soda 3 1 6 1", "lemon 2 1 3 1", "soda 6 1"]
+      replies = tasks.map(strokes, stroke => say(stroke, stroke))
+      expect replies.all(reply => reply.starts_with("Put "))
+      expect row("ann", 1).starts_with("PRP.GY.")
+    })
+  })
+}
+
+test "a confirmed stroke survives a power failure" {
+  with_server(() => {
+    expect say("ann", "lemon 1 1 3 1") == "Put lemon on 3 squares."
+    power_loss()
+    start([])
+    expect row("bob", 1).starts_with("PPP.")
+  })
+}
+
+test "a stroke that can't be saved isn't painted" {
+  with_server(() => {
+    set_disk_fault(:full)
+    expect say("ann", "lemon 1 1") == "Sorry: that couldn't be saved, so nothing was painted."
+    expect row("ann", 1).starts_with("..")
+    set_disk_fault(:ok)
+    expect say("ann", "soda 1 1") == "Put soda on 1 square."
+    expect row("ann", 1).starts_with("G.")
+  })
+}
+
+test "whatever fails, a stroke lands whole or not at all, and the visitor isn't misled" {
+  with_server(() => {
+    reply = simulate(() => say("ann", "lemon 1 1 3 1"))
+    letters = row("bob", 1)
+    has_landed = letters.starts_with("PPP.")
+    expect has_landed or letters.starts_with("....")
+    if reply.starts_with("Put ") { expect has_landed }
+    if reply.contains("nothing was painted") { expect not has_landed }
   })
 }

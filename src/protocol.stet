@@ -1,28 +1,64 @@
 // Parses a visitor's line into a request.
+import ./grid { Column, height, Row, Spot, width }
+import ./square { Liquid }
 
-pub type Request = look | help | quit
+pub type Request = paint(Liquid, List<Spot>) | look | help | quit
 
 // Why a line isn't a request.
-pub type Mistake = unknown_command
+pub type Mistake = unknown_command | bad_stroke | off_the_sheet
 
 pub fn Mistake.advice(self) -> Text {
   match self {
     :unknown_command => "I don't know that command. Try: help"
+    :bad_stroke => "say where, as in: lemon 5 3, or lemon 5 3 12 3, or lemon fill 5 3 12 8"
+    :off_the_sheet => "a square is a column from 1 to {width}, and then a row from 1 to {height}."
   }
 }
 
 pub const help: Str = """
+  TOOL X Y            put a drop on column X of row Y, as in: lemon 5 3
+  TOOL X Y X Y ...    draw lines from each square to the next
+  TOOL fill X Y X Y   cover the rectangle between two corners
   look                show the sheet in letters
   help                show this
   quit                leave
+  The tools are:
+    lemon    an acid, which turns the paper pink
+    soda     an alkali, which turns it green and cancels lemon
+    water    keeps the paper wet for hours, so that colors bleed
+    buffer   can't be seen, and absorbs lemon or soda until it's used up
   """
 
 pub fn parse(line: [u8]) -> Request {
   text = line.utf8_lossy().lower_ascii()
-  match text.words().list()[..] {
+  words = text.words().list()
+  match words[..] {
     ["look"] => :look
     ["help"] => :help
     ["quit"] => :quit
+    [name, ..] if Liquid.from_name(name) is some(liquid) => :paint(liquid, parse_stroke(words[1..]))
     else => fail Mistake.unknown_command
   }
+}
+
+fn parse_stroke(words: [Str]) -> List<Spot> {
+  match words {
+    ["fill", x, y, far_x, far_y] => grid.rectangle(parse_spot(x, y), parse_spot(far_x, far_y))
+    [] | ["fill", ..] => fail Mistake.bad_stroke
+    else => {
+      var corners = List<Spot>()
+      for pair in words.chunks(2) {
+        [x, y] = pair else fail Mistake.bad_stroke
+        corners.push(parse_spot(x, y))
+      }
+
+      grid.path_through(corners)
+    }
+  }
+}
+
+fn parse_spot(x: Str, y: Str) -> Spot { spot_at(x, y) else fail Mistake.off_the_sheet }
+
+fn spot_at(x: Str, y: Str) -> Spot? {
+  Spot { x: try Column.of(try x.to_int()), y: try Row.of(try y.to_int()) }
 }

@@ -1,7 +1,7 @@
 // The whole sheet of paper.
 import bytes { Bytes }
 import ./grid { area, Spot }
-import ./square { Square }
+import ./square { Liquid, Outcome, Square }
 
 const new_sheet_water = 60
 
@@ -15,3 +15,15 @@ pub fn Sheet.new() -> Sheet {
 }
 
 pub fn Sheet.at(self, spot: Spot) -> Square { @squares[spot.index()] }
+
+// Lets a drop fall on each spot, and returns what became of each.
+pub fn Sheet.paint(edit self, liquid: Liquid, spots: [Spot]) -> List<Outcome> {
+  // A stroke touches only its own squares.
+  claim every i in 0..area {
+    if not spots.any(spot => spot.index() == i) { @squares[i] == (old @squares)[i] }
+  }
+
+  var outcomes = List<Outcome>()
+  for spot in spots { outcomes.push(@squares[spot.index()].add_drop(liquid)) }
+  outcomes
+}

@@ -1,7 +1,10 @@
 // What the server saves.
+import server/rules
 import server/saved_state
 import server/store
+import ./grid { Spot }
 import ./sheet { Sheet }
+import ./square { Liquid, Outcome }
 
 pub type State { pub readonly sheet: Sheet = Sheet() }
 
@@ -12,3 +15,8 @@ pub State is saved_state.Stored {
 }
 
 pub const database = saved_state.Database<State>.new()
+
+// Returns once the stroke is on disk.
+pub fn paint(liquid: Liquid, spots: [Spot]) -> List<Outcome> {
+  database.change(rules.no_caller(), (state, _) => state.sheet.paint(liquid, spots))
+}

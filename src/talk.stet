@@ -1,8 +1,10 @@
 // Handles one visitor's connection.
 import net
 import server/listener
-import ./grid { height, width }
+import ./grid { height, Spot, width }
 import ./protocol
+import ./report
+import ./square { Liquid }
 import ./state { database }
 import ./view
 
@@ -45,10 +47,24 @@ fn reply(edit connection: listener.Connection, text: Str) { connection.send("{te
 
 fn answer(request: protocol.Request) -> Text {
   match request {
+    :paint(liquid, spots) => paint(liquid, spots)
     :look => view.in_letters(database.state().sheet)
     :help => protocol.help
     :quit => "Goodbye."
   }
+}
+
+fn paint(liquid: Liquid, spots: [Spot]) -> Text {
+  outcomes = state.paint(liquid, spots) catch e {
+    Log.line("can't save a stroke: {e}")
+    if e.had_no_effect() {
+      return "Sorry: that couldn't be saved, so nothing was painted."
+    }
+
+    return "Sorry: that may not have been saved. Look before you paint it again."
+  }
+
+  report.of_stroke(liquid, outcomes)
 }
 
 pub fn send_goodbye(socket: net.Conn, reason: listener.EndReason) {
