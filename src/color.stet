@@ -13,9 +13,9 @@ pub table Color | letter: Str {
 }
 
 // The free acid or alkali that it takes to reach each color on the way from purple.
-const faint = 20
-const clear = 100
-const strong = 1_000
+const faint = 250
+const clear = 1_200
+const strong = 15_000
 
 pub fn of(square: Square) -> Color {
   // Acid never looks like alkali, nor alkali like acid, and buffer never shows.

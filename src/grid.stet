@@ -46,3 +46,20 @@ pub fn rectangle(a: Spot, b: Spot) -> List<Spot> {
 
   spots
 }
+
+// At the edge of the sheet a square is its own neighbor, so nothing flows off the paper.
+pub fn left_of(at: Index) -> Index {
+  if at % width > 0 { at - 1 } else { at }
+}
+
+pub fn right_of(at: Index) -> Index {
+  if at % width < width - 1 { at + 1 } else { at }
+}
+
+pub fn above(at: Index) -> Index {
+  if at >= width { at - width } else { at }
+}
+
+pub fn below(at: Index) -> Index {
+  if at < area - width { at + width } else { at }
+}

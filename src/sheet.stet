@@ -1,7 +1,7 @@
 // The whole sheet of paper.
 import bytes { Bytes }
-import ./grid { area, Spot }
-import ./square { Liquid, Outcome, Square }
+import ./grid { area, Index, Spot, width }
+import ./square { Liquid, Neighbors, Outcome, Solute, Square }
 
 const new_sheet_water = 60
 
@@ -26,4 +26,109 @@ pub fn Sheet.paint(edit self, liquid: Liquid, spots: [Spot]) -> List<Outcome> {
   var outcomes = List<Outcome>()
   for spot in spots { outcomes.push(@squares[spot.index()].add_drop(liquid)) }
   outcomes
+}
+
+// ## Time
+
+// Whether time has stopped changing the sheet.
+pub fn Sheet.is_dry(self) -> Bool { @squares.all(it => it.water == 0) }
+
+fn Sheet.neighbors(self, at: Index) -> Neighbors {
+  Neighbors {
+    left: @squares[grid.left_of(at)],
+    right: @squares[grid.right_of(at)],
+    above: @squares[grid.above(at)],
+    below: @squares[grid.below(at)],
+  }
+}
+
+// Every square changes at once, going by the sheet as it was, so no direction is favored.
+pub fn Sheet.a_minute_later(self) -> Sheet {
+  claim every at in 0..area {
+    result.squares[at] == @squares[at].a_minute_later(@neighbors(at))
+  }
+
+  claim every solute: Solute { total(result.squares, solute) == total(@squares, solute) } by {
+    gains_add_up_to_zero(self, solute)
+  }
+
+  // **Dry squares.** Nothing leaves a square that's dry.
+  claim every at, before in @squares {
+    if before.water == 0 { square.same_but_for_water(result.squares[at], before) }
+  }
+
+  var next = List<Square>()
+  for at in 0..area {
+    invariant next.size == at
+    invariant every i in 0..at { next[i] == @squares[i].a_minute_later(@neighbors(i)) }
+    invariant every solute: Solute {
+      total(next, solute) == total(@squares[..at], solute) + gains(self, solute, at)
+    }
+
+    next.push(@squares[at].a_minute_later(@neighbors(at)))
+  }
+
+  Sheet { squares: next }
+}
+
+// However long the wait, this is quick, since the wettest sheet dries in `max_water` minutes.
+pub fn Sheet.pass_minutes(edit self, minutes: Int) {
+  // **Spreading.** No acid or alkali is ever created or lost.
+  claim every solute: Solute { total(@squares, solute) == total(old @squares, solute) }
+
+  for _ in 0..minutes {
+    invariant every solute: Solute { total(@squares, solute) == total(old @squares, solute) }
+
+    if @is_dry() { return }
+    self = @a_minute_later()
+  }
+}
+
+// ## Why spreading loses nothing
+
+pub spec fn total(squares: [Square], solute: Solute) -> Int {
+  squares.sum(it => square.all(it, solute))
+}
+
+// What the first `count` squares gain from all their neighbors in a minute.
+spec fn gains(sheet: Sheet, solute: Solute, count: Int) -> Int {
+  if count <= 0 or count > area { return 0 }
+  at = count - 1
+  gains(sheet, solute, at) + sheet.squares[at].gain(sheet.neighbors(at), solute)
+}
+
+// What they gain from just the squares below them.
+spec fn gains_from_below(sheet: Sheet, solute: Solute, count: Int) -> Int {
+  if count <= 0 or count > area { return 0 }
+  at = count - 1
+  gains_from_below(sheet, solute, at)
+    + sheet.squares[at].gain_from(sheet.neighbors(at).below, solute)
+}
+
+// Trades among the first `count` squares cancel out. That leaves what the last of them gets from
+// its right, and what the last `width` of them get from below.
+proof fn only_the_border_counts(sheet: Sheet, solute: Solute, count: Int) {
+  require 1 <= count <= area
+
+  claim gains(sheet, solute, count)
+    == sheet.squares[count - 1].gain_from(sheet.neighbors(count - 1).right, solute)
+      + gains_from_below(sheet, solute, count)
+      - gains_from_below(sheet, solute, count - width)
+
+  if count > 1 { only_the_border_counts(sheet, solute, count - 1) }
+}
+
+proof fn nothing_is_below_the_last_row(sheet: Sheet, solute: Solute, count: Int) {
+  require area - width <= count <= area
+
+  claim gains_from_below(sheet, solute, count) == gains_from_below(sheet, solute, area - width)
+
+  if count > area - width { nothing_is_below_the_last_row(sheet, solute, count - 1) }
+}
+
+proof fn gains_add_up_to_zero(sheet: Sheet, solute: Solute) {
+  claim gains(sheet, solute, area) == 0
+
+  only_the_border_counts(sheet, solute, area)
+  nothing_is_below_the_last_row(sheet, solute, area)
 }

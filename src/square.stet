@@ -1,18 +1,18 @@
 // One square of the paper, and its chemistry.
 import bytes { Bytes }
 
-pub const max_water = 480
-pub const max_units = 6_000  // The most acid, alkali or buffer that a square has room for.
+pub const max_water = 600
+pub const max_units = 100_000  // The most acid, alkali or buffer that a square has room for.
 
 pub type Water = Int where 0 <= it <= max_water
 pub type Units = Int where 0 <= it <= max_units
 
 // What one drop of each liquid holds.
 pub table Liquid | wetness: Water | acid: Units | alkali: Units | buffering: Units {
-  lemon          | 60             | 600         | 0             | 0
-  soda           | 60             | 0           | 600           | 0
-  buffer         | 60             | 0           | 0             | 1_200
-  water          | 240            | 0           | 0             | 0
+  lemon          | 100            | 10_000      | 0             | 0
+  soda           | 100            | 0           | 10_000        | 0
+  buffer         | 100            | 0           | 0             | 20_000
+  water          | 300            | 0           | 0             | 0
 }
 
 pub type Square {
@@ -34,15 +34,31 @@ pub type Square {
 
 pub Square is Bytes, Equal
 
-// All that a square has of each substance, whether or not it has reacted.
-pub spec fn all_acid(square: Square) -> Int { square.acid + square.salt + square.absorbed_acid }
+// The two things that bleed. Buffer clings to the paper where it fell.
+pub type Solute = acid | alkali
 
-pub spec fn all_alkali(square: Square) -> Int {
-  square.alkali + square.salt + square.absorbed_alkali
+fn Square.free(self, solute: Solute) -> Units {
+  match solute {
+    :acid => @acid
+    :alkali => @alkali
+  }
+}
+
+// All that a square has of a solute, whether or not it has reacted.
+pub spec fn all(square: Square, solute: Solute) -> Int {
+  match solute {
+    :acid => square.acid + square.salt + square.absorbed_acid
+    :alkali => square.alkali + square.salt + square.absorbed_alkali
+  }
 }
 
 pub spec fn all_buffer(square: Square) -> Int {
   square.buffer + square.absorbed_acid + square.absorbed_alkali
+}
+
+pub spec fn same_but_for_water(a: Square, b: Square) -> Bool {
+  (a.acid, a.alkali, a.buffer) == (b.acid, b.alkali, b.buffer)
+    and (a.salt, a.absorbed_acid, a.absorbed_alkali) == (b.salt, b.absorbed_acid, b.absorbed_alkali)
 }
 
 // Paper that has nothing on it but cabbage juice and water.
@@ -60,8 +76,8 @@ fn Square.reacted(self, water: Water, acid: Units, alkali: Units, buffer: Units)
   claim result.alkali == max(alkali - acid - buffer, 0)
 
   // No reaction makes or destroys anything.
-  claim all_acid(result) == all_acid(self) - @acid + acid
-  claim all_alkali(result) == all_alkali(self) - @alkali + alkali
+  claim all(result, :acid) == all(self, :acid) - @acid + acid
+  claim all(result, :alkali) == all(self, :alkali) - @alkali + alkali
   claim all_buffer(result) == all_buffer(self) - @buffer + buffer
 
   canceled = min(acid, alkali)
@@ -88,8 +104,8 @@ pub fn Square.add_drop(edit self, liquid: Liquid) -> Outcome {
       and old @alkali + liquid.alkali <= max_units
       and old @buffer + liquid.buffering <= max_units)
   claim if result is :taken {
-    all_acid(self) == all_acid(old self) + liquid.acid
-      and all_alkali(self) == all_alkali(old self) + liquid.alkali
+    all(self, :acid) == all(old self, :acid) + liquid.acid
+      and all(self, :alkali) == all(old self, :alkali) + liquid.alkali
       and all_buffer(self) == all_buffer(old self) + liquid.buffering
   } else {
     self == old self
@@ -101,4 +117,63 @@ pub fn Square.add_drop(edit self, liquid: Liquid) -> Outcome {
   water = min(@water + liquid.wetness, max_water)  // Soaked paper sheds the rest.
   self = @reacted(water, acid, alkali, buffer)
   :taken
+}
+
+// ## A minute of bleeding and drying
+
+pub const evaporation = 1  // The water that a square loses each minute.
+
+const water_held_back = 16  // Water only wicks into paper that's drier by more than this.
+const wicking_slowness = 24
+const fully_wet = 100  // More water than this doesn't make colors bleed any faster.
+const bleeding_slowness = 32
+
+// The water that wicks from a square into its neighbor in a minute.
+fn wicked(from: Square, to: Square) -> Int {
+  max(from.water - to.water - water_held_back, 0) / wicking_slowness
+}
+
+// The acid or alkali that bleeds from a square into its neighbor in a minute. It travels in the
+// water, so the drier of the two sets the pace.
+fn bled(from: Square, to: Square, solute: Solute) -> Int {
+  // A square has four neighbors, so it never gives away more than it has.
+  claim 0 <= 4 * result <= max(from.free(solute) - to.free(solute), 0)
+  claim if from.water == 0 or to.water == 0 { result == 0 }
+
+  excess = max(from.free(solute) - to.free(solute), 0)
+  wetness = min(min(from.water, to.water), fully_wet)
+  excess * wetness / (fully_wet * bleeding_slowness)
+}
+
+// What a square gains from one neighbor in a minute, which is exactly what that one loses.
+pub fn Square.gain_from(self, other: Square, solute: Solute) -> Int {
+  bled(other, self, solute) - bled(self, other, solute)
+}
+
+fn Square.water_from(self, other: Square) -> Int { wicked(other, self) - wicked(self, other) }
+
+pub data Neighbors { left: Square, right: Square, above: Square, below: Square }
+
+fn Neighbors.sum(self, amount: fn(Square) -> Int) -> Int {
+  amount(@left) + amount(@right) + amount(@above) + amount(@below)
+}
+
+pub fn Square.gain(self, neighbors: Neighbors, solute: Solute) -> Int {
+  neighbors.sum(other => @gain_from(other, solute))
+}
+
+pub fn Square.a_minute_later(self, neighbors: Neighbors) -> Square {
+  claim every solute: Solute {
+    all(result, solute) == all(self, solute) + @gain(neighbors, solute)
+  }
+
+  claim all_buffer(result) == all_buffer(self)
+
+  // A dry square may get wet, but nothing else about it changes.
+  claim if @water == 0 { same_but_for_water(result, self) }
+
+  water = max(@water + neighbors.sum(other => @water_from(other)) - evaporation, 0)
+  acid = @acid + @gain(neighbors, :acid)
+  alkali = @alkali + @gain(neighbors, :alkali)
+  @reacted(water, acid, alkali, @buffer)
 }

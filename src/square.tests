@@ -15,29 +15,30 @@ test "lemon turns the paper pink and soda turns it green, and more goes further"
 }
 
 test "each color begins at its threshold" {
-  amounts: List<Units> = [0, 19, 20, 99, 100, 999, 1_000, 6_000]
+  amounts: List<Units> = [0, 249, 250, 1_199, 1_200, 14_999, 15_000, 100_000]
   expect amounts.map(acid => color.of(Square { acid }).letter).join("") == "..mmPPRR"
   expect amounts.map(alkali => color.of(Square { alkali }).letter).join("") == "..bbGGYY"
 }
 
 test "a drop of soda cancels a drop of lemon" {
-  expect after_drops([:lemon, :soda]) == Square { water: 120, salt: 600 }
+  expect after_drops([:lemon, :soda]) == Square { water: 200, salt: 10_000 }
 }
 
 test "a drop of buffer absorbs two drops of either kind, and then it's used up" {
   expect after_drops([:buffer, :lemon, :soda])
-    == Square { water: 180, absorbed_acid: 600, absorbed_alkali: 600 }
+    == Square { water: 300, absorbed_acid: 10_000, absorbed_alkali: 10_000 }
   expect color.of(after_drops([:buffer, :lemon, :lemon])) == :purple
   expect color.of(after_drops([:buffer, :lemon, :lemon, :lemon])) == :pink
 }
 
 test "buffer takes the color out of a painted square" {
-  expect after_drops([:soda, :buffer]) == Square { water: 120, buffer: 600, absorbed_alkali: 600 }
+  expect after_drops([:soda, :buffer])
+    == Square { water: 200, buffer: 10_000, absorbed_alkali: 10_000 }
 }
 
 test "a saturated square takes no more of the same, but still takes the others" {
   var square = after_drops(List.filled(10, Liquid.lemon))
   expect square.add_drop(:lemon) == :saturated
-  expect square == Square { water: 480, acid: 6_000 }
+  expect square == Square { water: 600, acid: 100_000 }
   expect square.add_drop(each(Liquid.soda, Liquid.buffer, Liquid.water)) == :taken
 }

@@ -1,0 +1,80 @@
+import ./color
+import ./protocol
+
+// Follows a script, each of whose lines is a stroke or a number of minutes to wait.
+fn painted(script: [Str]) -> Sheet {
+  var sheet = Sheet()
+  for line in script {
+    if line.to_int() is some(minutes) {
+      sheet.pass_minutes(minutes)
+      continue
+    }
+
+    :paint(tool, spots) = protocol.parse(line) else panic("not a stroke")
+    _ = sheet.paint(tool, spots)
+  }
+
+  sheet
+}
+
+fn Sheet.row(self, y: grid.Row) -> Text {
+  List.filled_by(width, i => color.of(@at(Spot { x: i + 1, y })).letter).join("")
+}
+
+fn Sheet.acid(self) -> Int { @squares.sum(it => it.acid + it.salt + it.absorbed_acid) }
+fn Sheet.alkali(self) -> Int { @squares.sum(it => it.alkali + it.salt + it.absorbed_alkali) }
+
+test "a new sheet is damp, and dries in an hour" {
+  expect not painted(["59"]).is_dry()
+  expect painted(["60"]).is_dry()
+}
+
+test "the wettest sheet dries in ten hours, and then time changes nothing" {
+  var sheet = painted(["water fill 1 1 36 20", "water fill 1 1 36 20", "lemon 9 9", "599"])
+  expect not sheet.is_dry()
+  sheet.pass_minutes(Int.max_value())
+  expect sheet.is_dry() and sheet.a_minute_later() == sheet
+}
+
+test "a line stays sharp on dry paper, and bleeds on wet" {
+  expect painted(["60", "soda 9 1 9 20", "600"]).row(10).starts_with(".......bGb.......")
+  expect painted(["water fill 1 1 18 20", "soda 9 1 9 20", "60"])
+    .row(10)
+    .starts_with(".....bbGGGbb.....")
+}
+
+test "a drop bleeds equally in every direction" {
+  sheet = painted(["water fill 5 5 15 15", "lemon 10 10", "lemon 10 10", "90"])
+  expect sheet.at(Spot { x: 12, y: 11 }).acid > 0
+  for spot in grid.rectangle(Spot { x: 1, y: 1 }, Spot { x: 19, y: 19 }) {
+    expect sheet.at(spot) == sheet.at(Spot { x: 20 - spot.x, y: spot.y })
+    expect sheet.at(spot) == sheet.at(Spot { x: spot.y, y: spot.x })
+  }
+}
+
+test "nothing runs off an edge or wraps around it" {
+  sheet = painted(["water fill 1 1 36 20", "lemon 36 1 36 3", "soda 1 18 1 20", "600"])
+  expect sheet.acid() == 30_000 and sheet.alkali() == 30_000
+  expect sheet.at(Spot { x: 1, y: 2 }).acid == 0 and sheet.at(Spot { x: 36, y: 19 }).alkali == 0
+}
+
+test "dried paint stays put until it's wet again" {
+  dried = painted(["60", "lemon 9 9", "600"])
+  rewetted = painted(["60", "lemon 9 9", "600", "water fill 7 7 11 11", "60"])
+  expect dried.row(9).starts_with("........P........")
+  expect rewetted.row(9).starts_with("......mmmmm......")
+}
+
+test "a hidden buffer drawing emerges hours later" {
+  script = [
+    "buffer 9 8 9 12",
+    "water fill 1 1 36 20",
+    "lemon fill 1 4 18 5",
+    "lemon fill 1 15 18 16",
+  ]
+  var sheet = painted(script)
+  sheet.pass_minutes(30)
+  expect sheet.row(10).starts_with("................")
+  sheet.pass_minutes(150)
+  expect sheet.row(10).starts_with("mmmmmmmm.mmmmmmm")
+}
