@@ -127,3 +127,15 @@ test "whatever fails, a stroke lands whole or not at all, and the visitor isn't 
     if reply.contains("nothing was painted") { expect not has_landed }
   })
 }
+
+test "wax shows beside the color that it protects" {
+  with_server(() => {
+    _ = say("ann", "lemon 1 1")
+    expect say("ann", "wax 1 1 2 1") == "Put wax on 2 squares."
+    expect say("bob", "soda 1 1 3 1") == "Put soda on 1 square. It slid off 2 squares of wax."
+    expect say("bob", "look").lines()[1].starts_with(" 1 #P#. G .")
+    expect say("bob", "scrape 2 1 3 1")
+      == "Scraped the wax off 1 square. There was none on 1 square."
+    expect say("bob", "look").lines()[1].starts_with(" 1 #P . G .")
+  })
+}

@@ -1,8 +1,8 @@
 // Parses a visitor's line into a request.
 import ./grid { Column, height, Row, Spot, width }
-import ./square { Liquid }
+import ./square { Liquid, Tool }
 
-pub type Request = paint(Liquid, List<Spot>) | look | help | quit
+pub type Request = paint(Tool, List<Spot>) | look | help | quit
 
 // Why a line isn't a request.
 pub type Mistake = unknown_command | bad_stroke | off_the_sheet
@@ -16,7 +16,7 @@ pub fn Mistake.advice(self) -> Text {
 }
 
 pub const help: Str = """
-  TOOL X Y            put a drop on column X of row Y, as in: lemon 5 3
+  TOOL X Y            use a tool on column X of row Y, as in: lemon 5 3
   TOOL X Y X Y ...    draw lines from each square to the next
   TOOL fill X Y X Y   cover the rectangle between two corners
   look                show the sheet in letters
@@ -27,6 +27,8 @@ pub const help: Str = """
     soda     an alkali, which turns it green and cancels lemon
     water    keeps the paper wet for hours, so that colors bleed
     buffer   can't be seen, and absorbs lemon or soda until it's used up
+    wax      seals a square as it is, and nothing gets across it
+    scrape   takes wax off again
   """
 
 pub fn parse(line: [u8]) -> Request {
@@ -36,8 +38,16 @@ pub fn parse(line: [u8]) -> Request {
     ["look"] => :look
     ["help"] => :help
     ["quit"] => :quit
-    [name, ..] if Liquid.from_name(name) is some(liquid) => :paint(liquid, parse_stroke(words[1..]))
+    [name, ..] if tool_named(name) is some(tool) => :paint(tool, parse_stroke(words[1..]))
     else => fail Mistake.unknown_command
+  }
+}
+
+fn tool_named(name: Str) -> Tool? {
+  match name {
+    "wax" => :wax
+    "scrape" => :scrape
+    else => :drop(try Liquid.from_name(name))
   }
 }
 

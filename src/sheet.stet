@@ -1,7 +1,7 @@
 // The whole sheet of paper.
 import bytes { Bytes }
 import ./grid { area, Index, Spot, width }
-import ./square { Liquid, Neighbors, Outcome, Solute, Square }
+import ./square { Neighbors, Outcome, Solute, Square, Tool }
 
 const new_sheet_water = 60
 
@@ -16,22 +16,22 @@ pub fn Sheet.new() -> Sheet {
 
 pub fn Sheet.at(self, spot: Spot) -> Square { @squares[spot.index()] }
 
-// Lets a drop fall on each spot, and returns what became of each.
-pub fn Sheet.paint(edit self, liquid: Liquid, spots: [Spot]) -> List<Outcome> {
+// Uses the tool on each spot, and returns what came of each.
+pub fn Sheet.paint(edit self, tool: Tool, spots: [Spot]) -> List<Outcome> {
   // A stroke touches only its own squares.
   claim every i in 0..area {
     if not spots.any(spot => spot.index() == i) { @squares[i] == (old @squares)[i] }
   }
 
   var outcomes = List<Outcome>()
-  for spot in spots { outcomes.push(@squares[spot.index()].add_drop(liquid)) }
+  for spot in spots { outcomes.push(@squares[spot.index()].apply(tool)) }
   outcomes
 }
 
 // ## Time
 
-// Whether time has stopped changing the sheet.
-pub fn Sheet.is_dry(self) -> Bool { @squares.all(it => it.water == 0) }
+// Whether all the bare paper is dry, so that time no longer changes the sheet.
+pub fn Sheet.is_dry(self) -> Bool { not @squares.any(it => it.is_drying()) }
 
 fn Sheet.neighbors(self, at: Index) -> Neighbors {
   Neighbors {
@@ -55,6 +55,11 @@ pub fn Sheet.a_minute_later(self) -> Sheet {
   // **Dry squares.** Nothing leaves a square that's dry.
   claim every at, before in @squares {
     if before.water == 0 { square.same_but_for_water(result.squares[at], before) }
+  }
+
+  // **Wax.** Nothing enters or leaves a waxed square.
+  claim every at, before in @squares {
+    if before.is_waxed { result.squares[at] == before }
   }
 
   var next = List<Square>()
@@ -82,6 +87,35 @@ pub fn Sheet.pass_minutes(edit self, minutes: Int) {
     if @is_dry() { return }
     self = @a_minute_later()
   }
+}
+
+// ## Why nothing crosses wax
+
+// Whether wax and the sheet's edges shut in the squares that `inside` marks. The wax is marked too.
+spec fn is_fenced(sheet: Sheet, inside: [Bool]) -> Bool {
+  inside.size == area and every at in 0..area {
+    if inside[at] and not sheet.squares[at].is_waxed {
+      inside[grid.left_of(at)]
+        and inside[grid.right_of(at)]
+        and inside[grid.above(at)]
+        and inside[grid.below(at)]
+    }
+  }
+}
+
+spec fn agree(a: Sheet, b: Sheet, inside: [Bool]) -> Bool {
+  inside.size == area and every at in 0..area {
+    if inside[at] { a.squares[at] == b.squares[at] }
+  }
+}
+
+// **Fences.** What happens inside a fence of wax doesn't depend on anything outside it. The fence
+// still stands afterward, so the same goes for every later minute.
+pub proof fn nothing_crosses_a_fence(a: Sheet, b: Sheet, inside: [Bool]) {
+  require is_fenced(a, inside), agree(a, b, inside)
+
+  claim agree(a.a_minute_later(), b.a_minute_later(), inside)
+  claim is_fenced(a.a_minute_later(), inside)
 }
 
 // ## Why spreading loses nothing

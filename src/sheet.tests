@@ -78,3 +78,26 @@ test "a hidden buffer drawing emerges hours later" {
   sheet.pass_minutes(150)
   expect sheet.row(10).starts_with("mmmmmmmm.mmmmmmm")
 }
+
+test "a diagonal fence of wax keeps everything in" {
+  fence = "wax 10 5 15 10 10 15 5 10 10 5"
+  sheet = painted([fence, "water fill 1 1 36 20", "lemon fill 9 9 11 11", "600"])
+  expect sheet.row(10).starts_with(".....PPPPPPPPP.....")
+  for spot in grid.rectangle(Spot { x: 1, y: 1 }, Spot { x: width, y: grid.height }) {
+    is_inside = (spot.x - 10).abs() + (spot.y - 10).abs() < 5
+    expect (sheet.at(spot).acid > 0) == is_inside
+  }
+}
+
+test "color leaks through a gap that's scraped in the wax" {
+  script = ["wax 5 1 5 20", "scrape 5 10", "water fill 1 1 36 20", "soda fill 1 1 4 20", "90"]
+  sheet = painted(script)
+  expect sheet.at(Spot { x: 6, y: 10 }).alkali > 0
+  expect sheet.at(Spot { x: 6, y: 1 }).alkali == 0
+}
+
+test "wax keeps a square as it was, even wet, until it's scraped" {
+  spot = Spot { x: 3, y: 3 }
+  sheet = painted(["lemon 3 3", "wax 3 3", "soda fill 1 1 5 5", "1000", "scrape 3 3"])
+  expect sheet.at(spot) == painted(["lemon 3 3"]).at(spot)
+}

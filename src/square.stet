@@ -16,6 +16,7 @@ pub table Liquid | wetness: Water | acid: Units | alkali: Units | buffering: Uni
 }
 
 pub type Square {
+  pub readonly is_waxed: Bool = false,
   pub readonly water: Water = 0,
 
   // What's free to react.
@@ -57,7 +58,7 @@ pub spec fn all_buffer(square: Square) -> Int {
 }
 
 pub spec fn same_but_for_water(a: Square, b: Square) -> Bool {
-  (a.acid, a.alkali, a.buffer) == (b.acid, b.alkali, b.buffer)
+  (a.is_waxed, a.acid, a.alkali, a.buffer) == (b.is_waxed, b.acid, b.alkali, b.buffer)
     and (a.salt, a.absorbed_acid, a.absorbed_alkali) == (b.salt, b.absorbed_acid, b.absorbed_alkali)
 }
 
@@ -84,6 +85,7 @@ fn Square.reacted(self, water: Water, acid: Units, alkali: Units, buffer: Units)
   acid_absorbed = min(acid - canceled, buffer)
   alkali_absorbed = min(alkali - canceled, buffer)
   Square {
+    is_waxed: @is_waxed,
     water,
     acid: acid - canceled - acid_absorbed,
     alkali: alkali - canceled - alkali_absorbed,
@@ -94,13 +96,39 @@ fn Square.reacted(self, water: Water, acid: Units, alkali: Units, buffer: Units)
   }
 }
 
-// What became of a drop.
-pub type Outcome = taken | saturated
+// ## Painting
 
-pub fn Square.add_drop(edit self, liquid: Liquid) -> Outcome {
-  // A drop soaks in whole if there's room for it, and otherwise leaves no trace.
+pub type Tool = drop(Liquid) | wax | scrape
+
+// What came of using a tool on a square.
+pub type Outcome =
+  | taken
+  | saturated  // The square has no room for the drop.
+  | waxed      // Wax was in the way.
+  | bare       // There was no wax to scrape.
+
+pub fn Square.apply(edit self, tool: Tool) -> Outcome {
+  // Only scraping does anything to a waxed square.
+  claim if old @is_waxed and tool is not :scrape { self == old self }
+
+  // Waxing and scraping leave the square's contents alone.
+  claim if tool is not :drop(_) { self == Square { ..old self, is_waxed: tool is :wax } }
+
+  match tool {
+    :drop(liquid) => return @add_drop(liquid)
+    :wax => if @is_waxed { return :waxed }
+    :scrape => if not @is_waxed { return :bare }
+  }
+
+  @is_waxed = tool is :wax
+  :taken
+}
+
+fn Square.add_drop(edit self, liquid: Liquid) -> Outcome {
+  // A drop soaks in whole if the square is bare and has room, and otherwise leaves no trace.
   claim (result is :taken)
-    == (old @acid + liquid.acid <= max_units
+    == (not old @is_waxed
+      and old @acid + liquid.acid <= max_units
       and old @alkali + liquid.alkali <= max_units
       and old @buffer + liquid.buffering <= max_units)
   claim if result is :taken {
@@ -111,6 +139,7 @@ pub fn Square.add_drop(edit self, liquid: Liquid) -> Outcome {
     self == old self
   }
 
+  if @is_waxed { return :waxed }
   acid = Units.of(@acid + liquid.acid) else return :saturated
   alkali = Units.of(@alkali + liquid.alkali) else return :saturated
   buffer = Units.of(@buffer + liquid.buffering) else return :saturated
@@ -128,8 +157,11 @@ const wicking_slowness = 24
 const fully_wet = 100  // More water than this doesn't make colors bleed any faster.
 const bleeding_slowness = 32
 
+fn is_sealed_between(a: Square, b: Square) -> Bool { a.is_waxed or b.is_waxed }
+
 // The water that wicks from a square into its neighbor in a minute.
 fn wicked(from: Square, to: Square) -> Int {
+  if is_sealed_between(from, to) { return 0 }
   max(from.water - to.water - water_held_back, 0) / wicking_slowness
 }
 
@@ -140,6 +172,7 @@ fn bled(from: Square, to: Square, solute: Solute) -> Int {
   claim 0 <= 4 * result <= max(from.free(solute) - to.free(solute), 0)
   claim if from.water == 0 or to.water == 0 { result == 0 }
 
+  if is_sealed_between(from, to) { return 0 }
   excess = max(from.free(solute) - to.free(solute), 0)
   wetness = min(min(from.water, to.water), fully_wet)
   excess * wetness / (fully_wet * bleeding_slowness)
@@ -158,6 +191,9 @@ fn Neighbors.sum(self, amount: fn(Square) -> Int) -> Int {
   amount(@left) + amount(@right) + amount(@above) + amount(@below)
 }
 
+// Wax seals water in, so only a bare square dries.
+pub fn Square.is_drying(self) -> Bool { @water > 0 and not @is_waxed }
+
 pub fn Square.gain(self, neighbors: Neighbors, solute: Solute) -> Int {
   neighbors.sum(other => @gain_from(other, solute))
 }
@@ -172,6 +208,7 @@ pub fn Square.a_minute_later(self, neighbors: Neighbors) -> Square {
   // A dry square may get wet, but nothing else about it changes.
   claim if @water == 0 { same_but_for_water(result, self) }
 
+  if @is_waxed { return self }
   water = max(@water + neighbors.sum(other => @water_from(other)) - evaporation, 0)
   acid = @acid + @gain(neighbors, :acid)
   alkali = @alkali + @gain(neighbors, :alkali)

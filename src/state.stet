@@ -4,7 +4,7 @@ import server/saved_state
 import server/store
 import ./grid { Spot }
 import ./sheet { Sheet }
-import ./square { Liquid, Outcome }
+import ./square { Outcome, Tool }
 
 pub type State { pub readonly sheet: Sheet = Sheet() }
 
@@ -17,6 +17,6 @@ pub State is saved_state.Stored {
 pub const database = saved_state.Database<State>.new()
 
 // Returns once the stroke is on disk.
-pub fn paint(liquid: Liquid, spots: [Spot]) -> List<Outcome> {
-  database.change(rules.no_caller(), (state, _) => state.sheet.paint(liquid, spots))
+pub fn paint(tool: Tool, spots: [Spot]) -> List<Outcome> {
+  database.change(rules.no_caller(), (state, _) => state.sheet.paint(tool, spots))
 }

@@ -4,7 +4,7 @@ import server/listener
 import ./grid { height, Spot, width }
 import ./protocol
 import ./report
-import ./square { Liquid }
+import ./square { Tool }
 import ./state { database }
 import ./view
 
@@ -47,15 +47,15 @@ fn reply(edit connection: listener.Connection, text: Str) { connection.send("{te
 
 fn answer(request: protocol.Request) -> Text {
   match request {
-    :paint(liquid, spots) => paint(liquid, spots)
+    :paint(tool, spots) => paint(tool, spots)
     :look => view.in_letters(database.state().sheet)
     :help => protocol.help
     :quit => "Goodbye."
   }
 }
 
-fn paint(liquid: Liquid, spots: [Spot]) -> Text {
-  outcomes = state.paint(liquid, spots) catch e {
+fn paint(tool: Tool, spots: [Spot]) -> Text {
+  outcomes = state.paint(tool, spots) catch e {
     Log.line("can't save a stroke: {e}")
     if e.had_no_effect() {
       return "Sorry: that couldn't be saved, so nothing was painted."
@@ -64,7 +64,7 @@ fn paint(liquid: Liquid, spots: [Spot]) -> Text {
     return "Sorry: that may not have been saved. Look before you paint it again."
   }
 
-  report.of_stroke(liquid, outcomes)
+  report.of_stroke(tool, outcomes)
 }
 
 pub fn send_goodbye(socket: net.Conn, reason: listener.EndReason) {

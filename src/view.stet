@@ -4,7 +4,9 @@ import ./grid { height, Spot, width }
 import ./sheet { Sheet }
 import ./square { Square }
 
-pub fn in_letters(sheet: Sheet) -> Text { draw(sheet, square => " {color.of(square).letter}") }
+pub fn in_letters(sheet: Sheet) -> Text {
+  draw(sheet, square => "{if square.is_waxed { "#" } else { " " }}{color.of(square).letter}")
+}
 
 // `draw_square` returns something two characters wide, which makes a square look square.
 fn draw(sheet: Sheet, draw_square: fn(Square) -> Text) -> Text {
