@@ -1,6 +1,8 @@
 // These tests run the real main on a simulated network, disk and clock.
 import tasks
-import server/scenarios { checkpoint, power_loss, send_sigterm, set_disk_fault, start, write_bytes }
+import server/scenarios {
+  checkpoint, move_clock, power_loss, send_sigterm, set_disk_fault, start, wait, write_bytes,
+}
 
 with scenarios
 
@@ -137,5 +139,69 @@ test "wax shows beside the color that it protects" {
     expect say("bob", "scrape 2 1 3 1")
       == "Scraped the wax off 1 square. There was none on 1 square."
     expect say("bob", "look").lines()[1].starts_with(" 1 #P . G .")
+  })
+}
+
+// Paints a line of soda on wet paper. An hour later, its middle row begins with `after_an_hour`.
+fn paint_wet_line() {
+  expect say("ann", "water fill 1 1 18 20").starts_with("Put ")
+  expect say("ann", "soda 9 1 9 20").starts_with("Put ")
+}
+
+const at_first = "........G........"
+const after_an_hour = ".....bbGGGbb....."
+
+test "paint bleeds as time passes" {
+  with_server(() => {
+    paint_wet_line()
+    expect row("ann", 10).starts_with(at_first)
+    wait(1h, jumps: 10)
+    expect row("ann", 10).starts_with(after_an_hour)
+  })
+}
+
+test "--speed makes the paper's time pass faster" {
+  scenarios.run(main, settings: ["--listen", "127.0.0.1:8090", "--speed", "60"], () => {
+    paint_wet_line()
+    wait(1m)
+    expect row("ann", 10).starts_with(after_an_hour)
+  })
+}
+
+test "the paper ages while the server is off" {
+  with_server(() => {
+    paint_wet_line()
+    power_loss()
+    move_clock(1h)
+    start([])
+    expect row("bob", 10).starts_with(after_an_hour)
+  })
+}
+
+test "the paper ages even when the disk is full" {
+  with_server(() => {
+    paint_wet_line()
+    set_disk_fault(:full)
+    move_clock(1h)
+    expect row("bob", 10).starts_with(after_an_hour)
+  })
+}
+
+test "setting the clock back neither rewinds the paper nor stops it" {
+  with_server(() => {
+    paint_wet_line()
+    move_clock(-1_000h)
+    expect row("bob", 10).starts_with(at_first)
+    move_clock(1h)
+    expect row("bob", 10).starts_with(after_an_hour)
+  })
+}
+
+test "when visitors look at once, the hour that has passed is counted once" {
+  with_server(() => {
+    paint_wet_line()
+    move_clock(1h)
+    rows = simulate(only: [], () => tasks.map_index(3, i => row("visitor-{i}", 10)))
+    expect rows.all(letters => letters.starts_with(after_an_hour))
   })
 }

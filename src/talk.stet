@@ -5,7 +5,7 @@ import ./grid { height, Spot, width }
 import ./protocol
 import ./report
 import ./square { Tool }
-import ./state { database }
+import ./state { Speed }
 import ./view
 
 const max_line_size = 1_024
@@ -21,7 +21,7 @@ const welcome: Text = """
   Type look to see it, or help to learn how to paint.
   """
 
-pub fn handle_connection(edit connection: listener.Connection) {
+pub fn handle_connection(edit connection: listener.Connection, speed: Speed) {
   reply(edit connection, welcome)
   loop {
     connection.mark_idle()  // A shutdown doesn't wait for a visitor who is between commands.
@@ -37,7 +37,7 @@ pub fn handle_connection(edit connection: listener.Connection) {
       continue
     }
 
-    reply(edit connection, answer(request))
+    reply(edit connection, answer(request, speed))
     if request is :quit { return }
   }
 }
@@ -45,17 +45,17 @@ pub fn handle_connection(edit connection: listener.Connection) {
 // An empty line ends each reply, and no reply has one inside it.
 fn reply(edit connection: listener.Connection, text: Str) { connection.send("{text}\n\n") }
 
-fn answer(request: protocol.Request) -> Text {
+fn answer(request: protocol.Request, speed: Speed) -> Text {
   match request {
-    :paint(tool, spots) => paint(tool, spots)
-    :look => view.in_letters(database.state().sheet)
+    :paint(tool, spots) => paint(speed, tool, spots)
+    :look => view.in_letters(state.current_sheet(speed))
     :help => protocol.help
     :quit => "Goodbye."
   }
 }
 
-fn paint(tool: Tool, spots: [Spot]) -> Text {
-  outcomes = state.paint(tool, spots) catch e {
+fn paint(speed: Speed, tool: Tool, spots: [Spot]) -> Text {
+  outcomes = state.paint(speed, tool, spots) catch e {
     Log.line("can't save a stroke: {e}")
     if e.had_no_effect() {
       return "Sorry: that couldn't be saved, so nothing was painted."
