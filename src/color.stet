@@ -1,15 +1,15 @@
 // The colors of red cabbage juice.
 import ./square { Square }
 
-// From the most acid to the most alkaline.
-pub table Color | letter: Str {
-  red           | "R"
-  pink          | "P"
-  mauve         | "m"
-  purple        | "."
-  blue          | "b"
-  green         | "G"
-  yellow        | "Y"
+// From the most acid to the most alkaline. The codes are from a terminal's 256 colors.
+pub table Color | letter: Str | terminal_code: Int {
+  red           | "R"         | 161
+  pink          | "P"         | 205
+  mauve         | "m"         | 133
+  purple        | "."         | 54
+  blue          | "b"         | 25
+  green         | "G"         | 35
+  yellow        | "Y"         | 184
 }
 
 // The free acid or alkali that it takes to reach each color on the way from purple.

@@ -205,3 +205,16 @@ test "when visitors look at once, the hour that has passed is counted once" {
     expect rows.all(letters => letters.starts_with(after_an_hour))
   })
 }
+
+test "the sheet can be seen in color, which gives away no buffer either" {
+  with_server(() => {
+    for stroke in ["lemon 1 1", "soda 2 1", "wax 2 1"] { _ = say("ann", stroke) }
+    picture = say("ann", "color")
+    expect picture.lines()[1].starts_with(
+      " 1 \x1b[97;48;5;205m  \x1b[0m\x1b[97;48;5;35m::\x1b[0m\x1b[97;48;5;54m  \x1b[0m"
+    )
+
+    expect say("ann", "buffer fill 5 5 9 9").starts_with("Put ")
+    expect say("bob", "look color") == picture
+  })
+}

@@ -1,8 +1,9 @@
 // Parses a visitor's line into a request.
 import ./grid { Column, height, Row, Spot, width }
 import ./square { Liquid, Tool }
+import ./view
 
-pub type Request = paint(Tool, List<Spot>) | look | help | quit
+pub type Request = paint(Tool, List<Spot>) | look(view.Style) | help | quit
 
 // Why a line isn't a request.
 pub type Mistake = unknown_command | bad_stroke | off_the_sheet
@@ -20,6 +21,7 @@ pub const help: Str = """
   TOOL X Y X Y ...    draw lines from each square to the next
   TOOL fill X Y X Y   cover the rectangle between two corners
   look                show the sheet in letters
+  color               show it in color, if your terminal can
   help                show this
   quit                leave
   The tools are:
@@ -35,7 +37,8 @@ pub fn parse(line: [u8]) -> Request {
   text = line.utf8_lossy().lower_ascii()
   words = text.words().list()
   match words[..] {
-    ["look"] => :look
+    ["look"] => :look(:letters)
+    ["color" | "colour"] | ["look", "color" | "colour"] => :look(:color)
     ["help"] => :help
     ["quit"] => :quit
     [name, ..] if tool_named(name) is some(tool) => :paint(tool, parse_stroke(words[1..]))

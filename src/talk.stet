@@ -18,7 +18,7 @@ pub const options: listener.Options = listener.Options {
 
 const welcome: Text = """
   Welcome to the Red Cabbage Mural, a sheet of {width} by {height} squares that everyone shares.
-  Type look to see it, or help to learn how to paint.
+  Type look or color to see it, or help to learn how to paint.
   """
 
 pub fn handle_connection(edit connection: listener.Connection, speed: Speed) {
@@ -48,7 +48,7 @@ fn reply(edit connection: listener.Connection, text: Str) { connection.send("{te
 fn answer(request: protocol.Request, speed: Speed) -> Text {
   match request {
     :paint(tool, spots) => paint(speed, tool, spots)
-    :look => view.in_letters(state.current_sheet(speed))
+    :look(style) => view.draw(state.current_sheet(speed), style)
     :help => protocol.help
     :quit => "Goodbye."
   }
