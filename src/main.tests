@@ -218,3 +218,17 @@ test "the sheet can be seen in color, which gives away no buffer either" {
     expect say("bob", "look color") == picture
   })
 }
+
+test "a probe finds hidden buffer, and sees the square dry" {
+  with_server(() => {
+    _ = say("ann", "buffer 5 3")
+    expect say("bob", "probe 5 3").starts_with("Square 5 3 is purple, and wet with 160 units")
+    move_clock(3h)
+    expect say("bob", "probe 5 3").lines()[..2] == [
+      "Square 5 3 is purple, and dry, so nothing can leave it.",
+      "It hides buffer that can absorb 20,000 units of acid or alkali.",
+    ]
+    expect say("bob", "probe 5") == "Sorry: say which square, as in: probe 5 3"
+    expect say("bob", "probe 5 21").starts_with("Sorry: a square is a column from 1 to 36")
+  })
+}

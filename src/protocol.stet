@@ -3,15 +3,16 @@ import ./grid { Column, height, Row, Spot, width }
 import ./square { Liquid, Tool }
 import ./view
 
-pub type Request = paint(Tool, List<Spot>) | look(view.Style) | help | quit
+pub type Request = paint(Tool, List<Spot>) | look(view.Style) | probe(Spot) | help | quit
 
 // Why a line isn't a request.
-pub type Mistake = unknown_command | bad_stroke | off_the_sheet
+pub type Mistake = unknown_command | bad_stroke | bad_probe | off_the_sheet
 
 pub fn Mistake.advice(self) -> Text {
   match self {
     :unknown_command => "I don't know that command. Try: help"
     :bad_stroke => "say where, as in: lemon 5 3, or lemon 5 3 12 3, or lemon fill 5 3 12 8"
+    :bad_probe => "say which square, as in: probe 5 3"
     :off_the_sheet => "a square is a column from 1 to {width}, and then a row from 1 to {height}."
   }
 }
@@ -22,6 +23,7 @@ pub const help: Str = """
   TOOL fill X Y X Y   cover the rectangle between two corners
   look                show the sheet in letters
   color               show it in color, if your terminal can
+  probe X Y           explain a square's chemistry
   help                show this
   quit                leave
   The tools are:
@@ -39,6 +41,8 @@ pub fn parse(line: [u8]) -> Request {
   match words[..] {
     ["look"] => :look(:letters)
     ["color" | "colour"] | ["look", "color" | "colour"] => :look(:color)
+    ["probe", x, y] => :probe(parse_spot(x, y))
+    ["probe", ..] => fail Mistake.bad_probe
     ["help"] => :help
     ["quit"] => :quit
     [name, ..] if tool_named(name) is some(tool) => :paint(tool, parse_stroke(words[1..]))

@@ -1,5 +1,7 @@
 // Tells visitors in words what has happened on the paper.
-import ./square { Outcome, Tool }
+import ./color
+import ./grid { Spot }
+import ./square { Liquid, Outcome, Square, Tool }
 
 pub fn of_stroke(tool: Tool, outcomes: [Outcome]) -> Text {
   taken = squares(outcomes.count(it => it is :taken))
@@ -24,3 +26,61 @@ pub fn of_stroke(tool: Tool, outcomes: [Outcome]) -> Text {
 }
 
 fn squares(count: Int) -> Text { count.with_noun("square", "squares") }
+
+// Explains a square: its color, what it holds, what has reacted there, and what a drop would do.
+pub fn of_square(spot: Spot, square: Square) -> Text {
+  var lines: List<Text> = [
+    "Square {spot.x} {spot.y} is {color.of(square).name}, and {condition(square)}.",
+    contents(square),
+  ]
+  if square.salt > 0 {
+    lines.push("Acid and alkali have canceled here, {units(square.salt)} of each.")
+  }
+
+  if square.absorbed_acid > 0 {
+    lines.push("Buffer has absorbed {units(square.absorbed_acid)} of acid here.")
+  }
+
+  if square.absorbed_alkali > 0 {
+    lines.push("Buffer has absorbed {units(square.absorbed_alkali)} of alkali here.")
+  }
+
+  lines.push("A drop of lemon would {effect(square, :lemon)}.")
+  lines.push("A drop of soda would {effect(square, :soda)}.")
+  lines.join("\n")
+}
+
+fn condition(square: Square) -> Text {
+  water = "{units(square.water)} of water"
+  if square.is_waxed { return "sealed under wax with {water}" }
+  if square.water == 0 { "dry, so nothing can leave it" } else { "wet with {water}" }
+}
+
+// A square has only one of the three free, since any two would have reacted.
+fn contents(square: Square) -> Text {
+  if square.acid > 0 { return "It holds {units(square.acid)} of free acid." }
+  if square.alkali > 0 { return "It holds {units(square.alkali)} of free alkali." }
+  if square.buffer > 0 {
+    return "It hides buffer that can absorb {units(square.buffer)} of acid or alkali."
+  }
+
+  "It holds no free acid, alkali or buffer."
+}
+
+// Tries the drop on a copy, so that the forecast is what would really happen.
+fn effect(square: Square, liquid: Liquid) -> Text {
+  var trial = copy square
+  match trial.apply(:drop(liquid)) {
+    :waxed => "slide off the wax"
+    :saturated => "run off, since the square can hold no more"
+    :bare => panic("only scraping finds a square bare")
+    :taken => {
+      shade = color.of(trial)
+      if shade == color.of(square) { "leave it {shade.name}" } else { "turn it {shade.name}" }
+    }
+  }
+}
+
+fn units(count: Int) -> Text {
+  "{count.with_commas()} {if count == 1 { "unit" } else { "units" }}"
+}

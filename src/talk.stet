@@ -49,6 +49,7 @@ fn answer(request: protocol.Request, speed: Speed) -> Text {
   match request {
     :paint(tool, spots) => paint(speed, tool, spots)
     :look(style) => view.draw(state.current_sheet(speed), style)
+    :probe(spot) => report.of_square(spot, state.current_sheet(speed).at(spot))
     :help => protocol.help
     :quit => "Goodbye."
   }
