@@ -25,3 +25,12 @@ test "a rectangle can be given by any two opposite corners" {
   expect rectangle(spot(width, height), spot(1, 1)).map(it => Int(it.index()))
     == List.filled_by(area, i => i)
 }
+
+test "a square's neighbors are the four that share a side with it" {
+  for here in rectangle(spot(1, 1), spot(width, height)) {
+    expect left_of(here.index()) == spot(max(here.x - 1, 1), here.y).index()
+    expect right_of(here.index()) == spot(min(here.x + 1, width), here.y).index()
+    expect above(here.index()) == spot(here.x, max(here.y - 1, 1)).index()
+    expect below(here.index()) == spot(here.x, min(here.y + 1, height)).index()
+  }
+}

@@ -1,4 +1,6 @@
 // The whole sheet of paper.
+must only panic explicitly
+
 import bytes { Bytes }
 import ./grid { area, Index, Spot, width }
 import ./square { Neighbors, Outcome, Solute, Square, Tool }
@@ -23,8 +25,23 @@ pub fn Sheet.paint(edit self, tool: Tool, spots: [Spot]) -> List<Outcome> {
     if not spots.any(spot => spot.index() == i) { @squares[i] == (old @squares)[i] }
   }
 
+  // It adds just the acid and alkali of the drops that it reports as taken.
+  claim every solute: Solute {
+    total(@squares, solute)
+      == total(old @squares, solute) + square.dose(tool, solute) * result.count(it => it is :taken)
+  }
+
   var outcomes = List<Outcome>()
-  for spot in spots { outcomes.push(@squares[spot.index()].apply(tool)) }
+  for spot in spots {
+    invariant every solute: Solute {
+      total(@squares, solute)
+        == total(old @squares, solute)
+          + square.dose(tool, solute) * outcomes.count(it => it is :taken)
+    }
+
+    outcomes.push(@squares[spot.index()].apply(tool))
+  }
+
   outcomes
 }
 
@@ -32,6 +49,10 @@ pub fn Sheet.paint(edit self, tool: Tool, spots: [Spot]) -> List<Outcome> {
 
 // Whether all the bare paper is dry, so that time no longer changes the sheet.
 pub fn Sheet.is_dry(self) -> Bool { not @squares.any(it => it.is_drying()) }
+
+spec fn is_no_wetter_than(sheet: Sheet, level: Int) -> Bool {
+  every it in sheet.squares { it.is_waxed or it.water <= level }
+}
 
 fn Sheet.neighbors(self, at: Index) -> Neighbors {
   Neighbors {
@@ -62,6 +83,13 @@ pub fn Sheet.a_minute_later(self) -> Sheet {
     if before.is_waxed { result.squares[at] == before }
   }
 
+  claim every level: Int {
+    if is_no_wetter_than(self, level) { is_no_wetter_than(result, max(level - 1, 0)) }
+  }
+
+  // So `pass_minutes` can stop early.
+  claim if @is_dry() { result == self }
+
   var next = List<Square>()
   for at in 0..area {
     invariant next.size == at
@@ -81,8 +109,20 @@ pub fn Sheet.pass_minutes(edit self, minutes: Int) {
   // **Spreading.** No acid or alkali is ever created or lost.
   claim every solute: Solute { total(@squares, solute) == total(old @squares, solute) }
 
-  for _ in 0..minutes {
+  claim every at, before in old @squares {
+    if before.is_waxed { @squares[at] == before }
+  }
+
+  // **Drying.** Each minute leaves the wettest bare square drier, until all of them are dry.
+  claim is_no_wetter_than(self, max(square.max_water - max(minutes, 0), 0))
+
+  for minute in 0..minutes {
     invariant every solute: Solute { total(@squares, solute) == total(old @squares, solute) }
+    invariant every at, before in old @squares {
+      if before.is_waxed { @squares[at] == before }
+    }
+
+    invariant is_no_wetter_than(self, max(square.max_water - minute, 0))
 
     if @is_dry() { return }
     self = @a_minute_later()

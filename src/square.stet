@@ -107,6 +107,15 @@ pub type Outcome =
   | waxed      // Wax was in the way.
   | bare       // There was no wax to scrape.
 
+// The acid or alkali that one use of a tool brings.
+pub spec fn dose(tool: Tool, solute: Solute) -> Int {
+  :drop(liquid) = tool else return 0
+  match solute {
+    :acid => liquid.acid
+    :alkali => liquid.alkali
+  }
+}
+
 pub fn Square.apply(edit self, tool: Tool) -> Outcome {
   // Only scraping does anything to a waxed square.
   claim if old @is_waxed and tool is not :scrape { self == old self }
