@@ -33,6 +33,8 @@ pub const help: Str = """
     buffer   can't be seen, and absorbs lemon or soda until it's used up
     wax      seals a square as it is, and nothing gets across it
     scrape   takes wax off again
+  To leave a secret, draw it in buffer, wet the paper around it, and put lemon
+  nearby. It will emerge as the lemon bleeds past.
   """
 
 pub fn parse(line: [u8]) -> Request {
