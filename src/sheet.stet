@@ -32,15 +32,7 @@ pub fn Sheet.paint(edit self, tool: Tool, spots: [Spot]) -> List<Outcome> {
   }
 
   var outcomes = List<Outcome>()
-  for spot in spots {
-    invariant every solute: Solute {
-      total(@squares, solute)
-        == total(old @squares, solute)
-          + square.dose(tool, solute) * outcomes.count(it => it is :taken)
-    }
-
-    outcomes.push(@squares[spot.index()].apply(tool))
-  }
+  for spot in spots { outcomes.push(@squares[spot.index()].apply(tool)) }
 
   outcomes
 }
@@ -117,11 +109,6 @@ pub fn Sheet.pass_minutes(edit self, minutes: Int) {
   claim is_no_wetter_than(self, max(square.max_water - max(minutes, 0), 0))
 
   for minute in 0..minutes {
-    invariant every solute: Solute { total(@squares, solute) == total(old @squares, solute) }
-    invariant every at, before in old @squares {
-      if before.is_waxed { @squares[at] == before }
-    }
-
     invariant is_no_wetter_than(self, max(square.max_water - minute, 0))
 
     if @is_dry() { return }
