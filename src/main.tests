@@ -232,3 +232,14 @@ test "a probe finds hidden buffer, and sees the square dry" {
     expect say("bob", "probe 5 21").starts_with("Sorry: a square is a column from 1 to 36")
   })
 }
+
+test "a look that races with a stroke neither loses it nor counts a minute twice" {
+  with_server(() => {
+    _ = say("ann", "lemon 1 1")
+    move_clock(1m)
+    _ = simulate(only: [], () => tasks.map(["probe 9 9", "water 9 9"], line => say(line, line)))
+
+    // The square began with 60 units of water, lost one, and got a drop of 300.
+    expect say("ann", "probe 9 9").starts_with("Square 9 9 is purple, and wet with 359 units")
+  })
+}
