@@ -31,6 +31,10 @@ pub fn Sheet.paint(edit self, tool: Tool, spots: [Spot]) -> List<Outcome> {
       == total(old @squares, solute) + square.dose(tool, solute) * result.count(it => it is :taken)
   }
 
+  // The same goes for buffer.
+  claim total_buffer(@squares)
+    == total_buffer(old @squares) + square.buffer_dose(tool) * result.count(it => it is :taken)
+
   var outcomes = List<Outcome>()
   for spot in spots { outcomes.push(@squares[spot.index()].apply(tool)) }
 
@@ -65,6 +69,11 @@ pub fn Sheet.a_minute_later(self) -> Sheet {
     gains_add_up_to_zero(self, solute)
   }
 
+  claim total_buffer(result.squares) == total_buffer(@squares)
+  claim every at, before in @squares {
+    square.all_buffer(result.squares[at]) == square.all_buffer(before)
+  }
+
   // **Dry squares.** Nothing leaves a square that's dry.
   claim every at, before in @squares {
     if before.water == 0 { square.same_but_for_water(result.squares[at], before) }
@@ -90,6 +99,8 @@ pub fn Sheet.a_minute_later(self) -> Sheet {
       total(next, solute) == total(@squares[..at], solute) + gains(self, solute, at)
     }
 
+    invariant total_buffer(next) == total_buffer(@squares[..at])
+
     next.push(@squares[at].a_minute_later(@neighbors(at)))
   }
 
@@ -100,6 +111,12 @@ pub fn Sheet.a_minute_later(self) -> Sheet {
 pub fn Sheet.pass_minutes(edit self, minutes: Int) {
   // **Spreading.** No acid or alkali is ever created or lost.
   claim every solute: Solute { total(@squares, solute) == total(old @squares, solute) }
+
+  // **Buffer.** Each square keeps its own, counting what has been used up.
+  claim total_buffer(@squares) == total_buffer(old @squares)
+  claim every at, before in old @squares {
+    square.all_buffer(@squares[at]) == square.all_buffer(before)
+  }
 
   claim every at, before in old @squares {
     if before.is_waxed { @squares[at] == before }
@@ -150,6 +167,8 @@ pub proof fn nothing_crosses_a_fence(a: Sheet, b: Sheet, inside: [Bool]) {
 pub spec fn total(squares: [Square], solute: Solute) -> Int {
   squares.sum(it => square.all(it, solute))
 }
+
+pub spec fn total_buffer(squares: [Square]) -> Int { squares.sum(it => square.all_buffer(it)) }
 
 // What the first `count` squares gain from all their neighbors in a minute.
 spec fn gains(sheet: Sheet, solute: Solute, count: Int) -> Int {

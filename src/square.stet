@@ -116,6 +116,10 @@ pub spec fn dose(tool: Tool, solute: Solute) -> Int {
   }
 }
 
+pub spec fn buffer_dose(tool: Tool) -> Int {
+  if tool is :drop(liquid) { liquid.buffering } else { 0 }
+}
+
 pub fn Square.apply(edit self, tool: Tool) -> Outcome {
   // Only scraping does anything to a waxed square.
   claim if old @is_waxed and tool is not :scrape { self == old self }
