@@ -15,6 +15,12 @@ pub type Index = Int where 0 <= it < area
 
 pub fn Spot.index(self) -> Index { (@y - 1) * width + @x - 1 }
 
+pub proof fn each_spot_has_its_own_square(a: Spot, b: Spot) {
+  claim (a.index() == b.index()) == (a == b)
+}
+
+pub spec fn has_no_repeats(spots: [Spot]) -> Bool { spots.all_distinct(spot => spot) }
+
 // The squares on straight lines from each corner to the next. Each is listed once, even where the
 // path crosses itself.
 pub fn path_through(corners: [Spot]) -> List<Spot> {

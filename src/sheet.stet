@@ -18,11 +18,37 @@ pub fn Sheet.new() -> Sheet {
 
 pub fn Sheet.at(self, spot: Spot) -> Square { @squares[spot.index()] }
 
+// Whether `after` is `before` with the tool used once on each spot, and nothing else touched, and
+// whether `outcomes` tells truly what came of each.
+pub spec fn is_one_stroke(
+  tool: Tool,
+  spots: [Spot],
+  before: Sheet,
+  after: Sheet,
+  outcomes: [Outcome],
+) -> Bool {
+  outcomes.size == spots.size
+    and every i, spot in spots {
+      outcomes[i] == square.outcome_of(tool, before.at(spot))
+        and square.is_one_use(tool, before.at(spot), after.at(spot))
+    }
+    and every i in 0..area {
+      if not spots.any(spot => spot.index() == i) { after.squares[i] == before.squares[i] }
+    }
+}
+
 // Uses the tool on each spot, and returns what came of each.
 pub fn Sheet.paint(edit self, tool: Tool, spots: [Spot]) -> List<Outcome> {
-  // A stroke touches only its own squares.
+  // **Strokes.** Each of its squares gets one drop, and it touches no others.
+  claim if grid.has_no_repeats(spots) { is_one_stroke(tool, spots, old self, self, result) }
+
   claim every i in 0..area {
     if not spots.any(spot => spot.index() == i) { @squares[i] == (old @squares)[i] }
+  }
+
+  // Only scraping does anything to a waxed square.
+  claim every at, before in old @squares {
+    if before.is_waxed and tool is not :scrape { @squares[at] == before }
   }
 
   // It adds just the acid and alkali of the drops that it reports as taken.
@@ -36,7 +62,13 @@ pub fn Sheet.paint(edit self, tool: Tool, spots: [Spot]) -> List<Outcome> {
     == total_buffer(old @squares) + square.buffer_dose(tool) * result.count(it => it is :taken)
 
   var outcomes = List<Outcome>()
-  for spot in spots { outcomes.push(@squares[spot.index()].apply(tool)) }
+  for done, spot in spots {
+    invariant if grid.has_no_repeats(spots) {
+      is_one_stroke(tool, spots[..done], old self, self, outcomes)
+    }
+
+    outcomes.push(@squares[spot.index()].apply(tool))
+  }
 
   outcomes
 }

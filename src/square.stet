@@ -120,7 +120,39 @@ pub spec fn buffer_dose(tool: Tool) -> Int {
   if tool is :drop(liquid) { liquid.buffering } else { 0 }
 }
 
+// What should come of using a tool on a square.
+pub spec fn outcome_of(tool: Tool, square: Square) -> Outcome {
+  if tool is :scrape {
+    return if square.is_waxed { :taken } else { :bare }
+  }
+
+  if square.is_waxed { return :waxed }
+  has_room = square.acid + dose(tool, :acid) <= max_units
+    and square.alkali + dose(tool, :alkali) <= max_units
+    and square.buffer + buffer_dose(tool) <= max_units
+  if has_room { :taken } else { :saturated }
+}
+
+// Whether `after` is what one use of the tool should make of `before`.
+pub spec fn is_one_use(tool: Tool, before: Square, after: Square) -> Bool {
+  if outcome_of(tool, before) is not :taken { return after == before }
+  :drop(liquid) = tool else return after == Square { ..before, is_waxed: tool is :wax }
+
+  sourness = before.acid + liquid.acid - before.alkali - liquid.alkali
+  buffer = before.buffer + liquid.buffering
+  not after.is_waxed
+    and after.water == min(before.water + liquid.wetness, max_water)
+    and after.acid == max(sourness - buffer, 0)
+    and after.alkali == max(-sourness - buffer, 0)
+    and after.buffer == max(buffer - sourness.abs(), 0)
+    and all(after, :acid) == all(before, :acid) + liquid.acid
+    and all(after, :alkali) == all(before, :alkali) + liquid.alkali
+    and all_buffer(after) == all_buffer(before) + liquid.buffering
+}
+
 pub fn Square.apply(edit self, tool: Tool) -> Outcome {
+  claim result == outcome_of(tool, old self) and is_one_use(tool, old self, self)
+
   // Only scraping does anything to a waxed square.
   claim if old @is_waxed and tool is not :scrape { self == old self }
 

@@ -42,3 +42,15 @@ test "a saturated square takes no more of the same, but still takes the others" 
   expect square == Square { water: 600, acid: 100_000 }
   expect square.add_drop(each(Liquid.soda, Liquid.buffer, Liquid.water)) == :taken
 }
+
+test "soda saturates a square too" {
+  var square = after_drops(List.filled(10, Liquid.soda))
+  expect square.apply(:drop(:soda)) == :saturated
+  expect square == Square { water: 600, alkali: 100_000 }
+}
+
+test "wax slides off wax, so one scrape takes it all off" {
+  var square = Square.blank(0)
+  tools: List<Tool> = [:wax, :wax, :scrape, :scrape]
+  expect tools.map(tool => square.apply(tool)) == [:taken, :waxed, :taken, :bare]
+}
