@@ -24,6 +24,8 @@ pub spec fn has_no_repeats(spots: [Spot]) -> Bool { spots.all_distinct(spot => s
 // The squares on straight lines from each corner to the next. Each is listed once, even where the
 // path crosses itself.
 pub fn path_through(corners: [Spot]) -> List<Spot> {
+  claim has_no_repeats(result)
+
   var spots = Set.of(corners.first_items(1))
   for i in 1..corners.size {
     (from, to) = (corners[i - 1], corners[i])
@@ -43,11 +45,32 @@ fn part_way(from: Int, to: Int, step: Int, steps: Int) -> Int {
   from + (2 * (to - from) * step + steps).floor_div(2 * steps)
 }
 
+spec fn is_between(n: Int, a: Int, b: Int) -> Bool { a <= n <= b or b <= n <= a }
+
 // The squares of the rectangle that has these opposite corners.
 pub fn rectangle(a: Spot, b: Spot) -> List<Spot> {
+  claim has_no_repeats(result)
+  claim every spot: Spot {
+    result.has(spot) == (is_between(spot.x, a.x, b.x) and is_between(spot.y, a.y, b.y))
+  }
+
   var spots = List<Spot>()
   for y in min(a.y, b.y)..=max(a.y, b.y) {
-    for x in min(a.x, b.x)..=max(a.x, b.x) { spots.push(Spot { x, y }) }
+    invariant has_no_repeats(spots)
+    invariant every spot: Spot {
+      spots.has(spot) == (is_between(spot.x, a.x, b.x) and min(a.y, b.y) <= spot.y < y)
+    }
+
+    for x in min(a.x, b.x)..=max(a.x, b.x) {
+      invariant has_no_repeats(spots)
+      invariant every spot: Spot {
+        spots.has(spot)
+          == ((is_between(spot.x, a.x, b.x) and min(a.y, b.y) <= spot.y < y)
+            or (spot.y == y and min(a.x, b.x) <= spot.x < x))
+      }
+
+      spots.push(Spot { x, y })
+    }
   }
 
   spots
@@ -68,4 +91,12 @@ pub fn above(at: Index) -> Index {
 
 pub fn below(at: Index) -> Index {
   if at < area - width { at + width } else { at }
+}
+
+// The claims about spreading use the same four functions as the code, so this says what they mean.
+pub proof fn neighbors_share_a_side(spot: Spot) {
+  claim left_of(spot.index()) == Spot { ..spot, x: max(spot.x - 1, 1) }.index()
+  claim right_of(spot.index()) == Spot { ..spot, x: min(spot.x + 1, width) }.index()
+  claim above(spot.index()) == Spot { ..spot, y: max(spot.y - 1, 1) }.index()
+  claim below(spot.index()) == Spot { ..spot, y: min(spot.y + 1, height) }.index()
 }

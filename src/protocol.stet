@@ -38,6 +38,8 @@ pub const help: Str = """
   """
 
 pub fn parse(line: [u8]) -> Request {
+  claim if succeeds and result is :paint(_, spots) { grid.has_no_repeats(spots) }
+
   text = line.utf8_lossy().lower_ascii()
   words = text.words().list()
   match words[..] {
