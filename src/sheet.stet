@@ -139,8 +139,20 @@ pub fn Sheet.a_minute_later(self) -> Sheet {
   Sheet { squares: next }
 }
 
+// The sheet after `a_minute_later` has been repeated this many times. It's none only if a square's
+// count of what has reacted would overflow on the way, which a dry sheet's can't.
+pub spec fn Sheet.after(self, minutes: Int) -> Sheet? {
+  if minutes <= 0 { return self }
+  before = try @after(minutes - 1)
+  if before.is_dry() { return before }
+  if before.a_minute_later() returns _ { before.a_minute_later() } else { none }
+}
+
 // However long the wait, this is quick, since the wettest sheet dries in `max_water` minutes.
 pub fn Sheet.pass_minutes(edit self, minutes: Int) {
+  // A wait is just one minute after another, so what's proved of `after` below holds for it.
+  claim (old self).after(minutes) == self
+
   // **Spreading.** No acid or alkali is ever created or lost.
   claim every solute: Solute { total(@squares, solute) == total(old @squares, solute) }
 
@@ -159,10 +171,59 @@ pub fn Sheet.pass_minutes(edit self, minutes: Int) {
 
   for minute in 0..minutes {
     invariant is_no_wetter_than(self, max(square.max_water - minute, 0))
+    invariant (old self).after(minute) == self
 
-    if @is_dry() { return }
+    if @is_dry() {
+      proof a_dry_sheet_stays(self, minutes - minute)
+      proof waits_add_up(old self, minute, minutes - minute)
+      return
+    }
+
     self = @a_minute_later()
   }
+}
+
+// ## Waits of any length
+
+// Stopping early on a dry sheet makes no difference.
+pub proof fn each_minute_follows_the_last(sheet: Sheet, minutes: Int) {
+  require minutes >= 0
+
+  claim if sheet.after(minutes) is some(before) and before.a_minute_later() returns next {
+    sheet.after(minutes + 1) == next
+  }
+}
+
+pub proof fn waits_add_up(sheet: Sheet, first: Int, second: Int) {
+  require first >= 0, second >= 0
+
+  claim if sheet.after(first) is some(midway) {
+    midway.after(second) == sheet.after(first + second)
+  }
+
+  if second > 0 { waits_add_up(sheet, first, second - 1) }
+}
+
+pub proof fn a_dry_sheet_stays(sheet: Sheet, minutes: Int) {
+  require sheet.is_dry()
+
+  claim sheet.after(minutes) == sheet
+
+  if minutes > 0 { a_dry_sheet_stays(sheet, minutes - 1) }
+}
+
+// **Dry squares.** A square keeps all that it holds until a minute begins with it wet, however long
+// that takes.
+pub proof fn nothing_leaves_a_dry_square(sheet: Sheet, at: Index, minutes: Int) {
+  require every minute in 0..minutes {
+    if sheet.after(minute) is some(meanwhile) { meanwhile.squares[at].water == 0 }
+  }
+
+  claim if sheet.after(minutes) is some(later) {
+    square.same_but_for_water(later.squares[at], sheet.squares[at])
+  }
+
+  if minutes > 0 { nothing_leaves_a_dry_square(sheet, at, minutes - 1) }
 }
 
 // ## Why nothing crosses wax
@@ -192,6 +253,30 @@ pub proof fn nothing_crosses_a_fence(a: Sheet, b: Sheet, inside: [Bool]) {
 
   claim agree(a.a_minute_later(), b.a_minute_later(), inside)
   claim is_fenced(a.a_minute_later(), inside)
+}
+
+// `after` stops on a dry sheet, while one that agrees with it may still be wet outside the fence.
+proof fn dry_paper_in_a_fence_stays(sheet: Sheet, inside: [Bool]) {
+  require is_fenced(sheet, inside)
+
+  claim if every at in 0..area { not (inside[at] and sheet.squares[at].is_drying()) } {
+    agree(sheet.a_minute_later(), sheet, inside)
+  }
+}
+
+pub proof fn a_fence_holds_through_any_wait(a: Sheet, b: Sheet, inside: [Bool], minutes: Int) {
+  require is_fenced(a, inside), agree(a, b, inside)
+
+  claim if a.after(minutes) is some(later_a) and b.after(minutes) is some(later_b) {
+    agree(later_a, later_b, inside) and is_fenced(later_a, inside)
+  }
+
+  if minutes > 0 { a_fence_holds_through_any_wait(a, b, inside, minutes - 1) }
+  if minutes > 0 and a.after(minutes - 1) is some(last_a) and b.after(minutes - 1) is some(last_b) {
+    nothing_crosses_a_fence(last_a, last_b, inside)
+    dry_paper_in_a_fence_stays(last_a, inside)
+    dry_paper_in_a_fence_stays(last_b, inside)
+  }
 }
 
 // ## Why spreading loses nothing
