@@ -27,14 +27,53 @@ pub const database = saved_state.Database<State>.new()
 
 fn minute_at(speed: Speed) -> Duration { 1m / speed }
 
+spec fn micros_in_a_minute(speed: Speed) -> Int { 60_000_000 / speed }
+
+// The whole minutes that pass on the paper between two times.
+spec fn minutes_between(from: Moment, to: Moment, speed: Speed) -> Int {
+  (to.micros() - from.micros()).floor_div(micros_in_a_minute(speed))
+}
+
+// The sheet as a visitor should find it at this time, if nobody has painted since it was saved.
+spec fn State.sheet_at(self, now: Moment, speed: Speed) -> Sheet? {
+  began = @minute_began else return @sheet
+  @sheet.after(minutes_between(began, now, speed))
+}
+
+// Whether `now` falls in the sheet's current minute.
+spec fn State.is_in_step(self, now: Moment, speed: Speed) -> Bool {
+  @minute_began is some(began) and minutes_between(began, now, speed) == 0
+}
+
 // This is negative if the clock has been set back.
 fn State.minutes_behind(self, now: Moment, speed: Speed) -> Int {
   began = @minute_began else return 0
   (now - began).micros().floor_div(minute_at(speed).micros())
 }
 
+// Whether the sheet can be shown as it was saved.
+fn State.is_current(self, now: Moment, speed: Speed) -> Bool {
+  claim if result { @sheet_at(now, speed) == @sheet } by {
+    if @sheet.is_dry() and @minute_began is some(began) {
+      sheet.a_dry_sheet_stays(@sheet, minutes_between(began, now, speed))
+    }
+  }
+
+  @sheet.is_dry() or @minutes_behind(now, speed) == 0
+}
+
 // If the clock has been set back, the paper carries on from the new time without changing.
 fn State.catch_up(edit self, now: Moment, speed: Speed) {
+  claim (old self).sheet_at(now, speed) == @sheet
+  claim if old @minute_began is none { @minute_began is none } else { @is_in_step(now, speed) }
+
+  // What's left over of a minute counts toward the next.
+  claim if old @minute_began is some(before) and before <= now {
+    @minute_began is some(after)
+      and after.micros() - before.micros()
+        == minutes_between(before, now, speed) * micros_in_a_minute(speed)
+  }
+
   began = @minute_began else return
   minutes = @minutes_behind(now, speed)
   @sheet.pass_minutes(minutes)
@@ -42,13 +81,62 @@ fn State.catch_up(edit self, now: Moment, speed: Speed) {
 }
 
 fn State.paint(edit self, now: Moment, speed: Speed, tool: Tool, spots: [Spot]) -> List<Outcome> {
+  proved require grid.has_no_repeats(spots)
+
+  // A stroke lands on the sheet as it is now, and doesn't age by the time that passed before it.
+  claim (old self).sheet_at(now, speed) is some(found)
+    and sheet.is_one_stroke(tool, spots, found, @sheet, result)
+  claim @is_in_step(now, speed)
+
+  // Nor does it put off the paper's next minute, or bring it forward.
+  claim if old @minute_began is none {
+    @minute_began == now
+  } else {
+    @minute_began == (old self).caught_up(now, speed).minute_began
+  }
+
   if @minute_began is none { @minute_began = now }
   @catch_up(now, speed)
   @sheet.paint(tool, spots)
 }
 
+fn State.caught_up(self, now: Moment, speed: Speed) -> State {
+  var state = copy self
+  state.catch_up(now, speed)
+  state
+}
+
+// **Looking.** A look leaves no trace in what any later visit finds, and so no number of looks
+// does.
+pub proof fn a_look_changes_nothing(state: State, look: Moment, later: Moment, speed: Speed) {
+  require look <= later, if state.minute_began is some(began) { began <= look }
+
+  claim state.caught_up(look, speed).caught_up(later, speed) == state.caught_up(later, speed)
+
+  if state.minute_began is some(began)
+      and state.caught_up(look, speed).minute_began is some(moved) {
+    first = minutes_between(began, look, speed)
+    second = minutes_between(moved, later, speed)
+    whole_minutes_come_off(later.micros() - began.micros(), first, micros_in_a_minute(speed))
+    prove minutes_between(began, later, speed) == first + second
+    sheet.waits_add_up(state.sheet, first, second)
+    prove state.caught_up(look, speed).caught_up(later, speed).sheet
+      == state.caught_up(later, speed).sheet
+    prove state.caught_up(look, speed).caught_up(later, speed).minute_began
+      == state.caught_up(later, speed).minute_began
+  }
+}
+
+proof fn whole_minutes_come_off(span: Int, minutes: Int, length: Int) {
+  require length > 0
+
+  claim (span - minutes * length).floor_div(length) == span.floor_div(length) - minutes
+}
+
 // Returns once the stroke is on disk.
 pub fn paint(speed: Speed, tool: Tool, spots: [Spot]) -> List<Outcome> {
+  proved require grid.has_no_repeats(spots)
+
   database.change(rules.no_caller(), (state, tx) => state.paint(tx.now, speed, tool, spots))
 }
 
@@ -56,7 +144,7 @@ pub fn paint(speed: Speed, tool: Tool, spots: [Spot]) -> List<Outcome> {
 // visitor needn't repeat them.
 pub fn current_sheet(speed: Speed) -> Sheet {
   saved = database.state()
-  if saved.sheet.is_dry() or saved.minutes_behind(Clock.now(), speed) == 0 { return saved.sheet }
+  if saved.is_current(Clock.now(), speed) { return saved.sheet }
 
   database.change(rules.no_caller(), (state, tx) => {
     state.catch_up(tx.now, speed)
@@ -64,8 +152,6 @@ pub fn current_sheet(speed: Speed) -> Sheet {
   }) catch e {
     // Nothing is lost, since the same minutes can be worked out again.
     Log.line("can't save the passing of time: {e}")
-    var unsaved: State = copy database.state()
-    unsaved.catch_up(Clock.now(), speed)
-    unsaved.sheet
+    database.state().caught_up(Clock.now(), speed).sheet
   }
 }

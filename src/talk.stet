@@ -46,6 +46,8 @@ pub fn handle_connection(edit connection: listener.Connection, speed: Speed) {
 fn reply(edit connection: listener.Connection, text: Str) { connection.send("{text}\n\n") }
 
 fn answer(request: protocol.Request, speed: Speed) -> Text {
+  proved require if request is :paint(_, spots) { grid.has_no_repeats(spots) }
+
   match request {
     :paint(tool, spots) => paint(speed, tool, spots)
     :look(style) => view.draw(state.current_sheet(speed), style)
@@ -56,6 +58,8 @@ fn answer(request: protocol.Request, speed: Speed) -> Text {
 }
 
 fn paint(speed: Speed, tool: Tool, spots: [Spot]) -> Text {
+  proved require grid.has_no_repeats(spots)
+
   outcomes = state.paint(speed, tool, spots) catch e {
     Log.line("can't save a stroke: {e}")
     if e.had_no_effect() {
