@@ -26,6 +26,14 @@ pub spec fn total(squares: [Square], solute: Solute) -> Int {
 
 pub spec fn total_buffer(squares: [Square]) -> Int { squares.sum(it => square.all_buffer(it)) }
 
+pub spec fn no_square_loses_anything(before: Sheet, after: Sheet) -> Bool {
+  every at, was in before.squares {
+    square.all(after.squares[at], :acid) >= square.all(was, :acid)
+      and square.all(after.squares[at], :alkali) >= square.all(was, :alkali)
+      and square.all_buffer(after.squares[at]) >= square.all_buffer(was)
+  }
+}
+
 // Whether `after` is `before` with the tool used once on each spot, and nothing else touched, and
 // whether `outcomes` tells truly what came of each.
 pub spec fn is_one_stroke(
@@ -53,6 +61,8 @@ pub fn Sheet.paint(edit self, tool: Tool, spots: [Spot]) -> List<Outcome> {
   claim every i in 0..area {
     if not spots.any(spot => spot.index() == i) { @squares[i] == (old @squares)[i] }
   }
+
+  claim no_square_loses_anything(old self, self)
 
   // Only scraping does anything to a waxed square.
   claim every at, before in old @squares {
@@ -160,6 +170,7 @@ pub spec fn Sheet.after(self, minutes: Int) -> Sheet? {
 pub fn Sheet.pass_minutes(edit self, minutes: Int) {
   // A wait is just one minute after another, so what's proved of `after` holds for it.
   claim (old self).after(minutes) == self
+  claim if (old self).is_dry() { self == old self } by { a_dry_sheet_stays(old self, minutes) }
 
   // **Spreading.** No acid or alkali is ever created or lost.
   claim every solute: Solute { total(@squares, solute) == total(old @squares, solute) }

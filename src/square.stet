@@ -62,6 +62,10 @@ pub spec fn same_but_for_water(a: Square, b: Square) -> Bool {
     and (a.salt, a.absorbed_acid, a.absorbed_alkali) == (b.salt, b.absorbed_acid, b.absorbed_alkali)
 }
 
+pub spec fn same_but_for_wax(a: Square, b: Square) -> Bool {
+  a == Square { ..b, is_waxed: a.is_waxed }
+}
+
 // Paper that has nothing on it but cabbage juice and water.
 pub fn Square.blank(water: Water) -> Square { Square { water } }
 

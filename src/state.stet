@@ -5,7 +5,7 @@ import server/saved_state
 import server/store
 import ./grid { Spot }
 import ./sheet { Sheet }
-import ./square { Outcome, Tool }
+import ./square { Liquid, Outcome, Tool, Units }
 
 // How many of the paper's minutes pass in one real minute.
 pub type Speed = Int where 1 <= it <= 3_600
@@ -20,7 +20,41 @@ pub type State {
 pub State is store.Tables
 
 pub State is saved_state.Stored {
-  fn rules(_before: State, _after: State, edit _tx: saved_state.Tx) {}
+  // These are proved of every change that's saved, even one that's added later. They never run.
+  fn rules(before: State, after: State, edit tx: saved_state.Tx) {
+    proved require gains_only_whole_drops(before.sheet, after.sheet)
+    proved require keeps_what_is_under_wax(before.sheet, after.sheet)
+    proved require if before.sheet.is_dry() {
+      sheet.no_square_loses_anything(before.sheet, after.sheet)
+    }
+
+    // A change brings the paper up to its own time, unless it leaves a new sheet untouched.
+    proved require if after.minute_began is some(began) {
+      0 <= tx.now.micros() - began.micros() < micros_in_a_minute(1)
+    } else {
+      before.minute_began is none and after.sheet == before.sheet
+    }
+  }
+}
+
+spec fn gains_only_whole_drops(before: Sheet, after: Sheet) -> Bool {
+  acid = sheet.total(after.squares, :acid) - sheet.total(before.squares, :acid)
+  alkali = sheet.total(after.squares, :alkali) - sheet.total(before.squares, :alkali)
+  buffer = sheet.total_buffer(after.squares) - sheet.total_buffer(before.squares)
+  is_whole_drops(acid, Liquid.lemon.acid)
+    and is_whole_drops(alkali, Liquid.soda.alkali)
+    and is_whole_drops(buffer, Liquid.buffer.buffering)
+}
+
+spec fn is_whole_drops(units: Int, drop: Units) -> Bool {
+  units >= 0 and drop > 0 and units % drop == 0
+}
+
+// The wax itself may be scraped off.
+spec fn keeps_what_is_under_wax(before: Sheet, after: Sheet) -> Bool {
+  every at, was in before.squares {
+    if was.is_waxed { square.same_but_for_wax(after.squares[at], was) }
+  }
 }
 
 pub const database = saved_state.Database<State>.new()
