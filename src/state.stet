@@ -171,6 +171,10 @@ proof fn whole_minutes_come_off(span: Int, minutes: Int, length: Int) {
 pub fn paint(speed: Speed, tool: Tool, spots: [Spot]) -> List<Outcome> {
   proved require grid.has_no_repeats(spots)
 
+  // The whole stroke is one change, and it succeeds only if the store has saved that.
+  claim saved_state.Database.change.calls.size <= 1
+  claim if succeeds { saved_state.Database.change returned _ }
+
   database.change(rules.no_caller(), (state, tx) => state.paint(tx.now, speed, tool, spots))
 }
 

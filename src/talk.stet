@@ -22,6 +22,11 @@ const welcome: Text = """
   """
 
 pub fn handle_connection(edit connection: listener.Connection, speed: Speed) {
+  // No line is painted twice.
+  claim before state.paint(_, _, _) {
+    state.paint.calls.size < listener.Connection.read_line.calls.size
+  }
+
   reply(edit connection, welcome)
   loop {
     connection.mark_idle()  // A shutdown doesn't wait for a visitor who is between commands.
@@ -59,6 +64,12 @@ fn answer(request: protocol.Request, speed: Speed) -> Text {
 
 fn paint(speed: Speed, tool: Tool, spots: [Spot]) -> Text {
   proved require grid.has_no_repeats(spots)
+
+  // **Confirming.** A stroke is tried once, since a failed save may still have reached the disk.
+  // It's confirmed only after it's saved, with the outcomes that came back.
+  claim state.paint.calls.size <= 1
+  claim before state.paint(_, used, squares) { used == tool and squares == spots }
+  claim before report.of_stroke(used, outcomes) { used == tool and state.paint returned outcomes }
 
   outcomes = state.paint(speed, tool, spots) catch e {
     Log.line("can't save a stroke: {e}")
