@@ -5,6 +5,7 @@ SPEC.md leaves these open. Each says what the program does until the owner decid
 - **Does buffer bleed?** No. Its water does, but the buffer clings to the square where it fell. A hidden drawing would otherwise be a blur by the time it emerged.
 - **Is wax forever?** No. Anyone may scrape it off, or one visitor could seal the whole mural for good.
 - **Does the paper age while the server is off?** Yes. It catches up when the next visitor comes.
+- **Is it worth a background task to keep rule 7 in two rare cases?** There's none, so the server only learns the time at a visit or a clean stop, and in these cases a look does make a difference. If the clock is set back, up to all the time between the visits on either side of that is lost. And if the server crashes and restarts with another `--speed`, all the time since the last visit counts at the new speed. A task that looked once a minute would cut each error to a minute of real time, and cost a save each minute while the paper is wet.
 
 ## Rules that must always hold
 1. Acid and alkali cancel one for one, and a unit of buffer absorbs one unit of either until it's used up.

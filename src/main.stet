@@ -26,6 +26,7 @@ fn serve(address: net.Address, speed: Speed) {
     talk.send_goodbye,
   )
   if not has_listened { tasks.quit(1) }
+  state.save_time_passed(speed)
 }
 
 // The exit code is 2 for a bad option, 3 if the data is in use, 4 if it's damaged, and 1 for any

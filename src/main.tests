@@ -178,6 +178,35 @@ test "the paper ages while the server is off" {
   })
 }
 
+test "a restart at another speed finds the same paper, whether or not anyone had looked" {
+  with_server(() => {
+    _ = say("ann", "water 9 9")
+    move_clock(10m)
+    if each(false, true) { _ = say("ann", "look") }
+    send_sigterm()
+
+    // Ten minutes passed at the old speed, and twenty more pass at the new one.
+    move_clock(10m)
+    start(["--listen", "127.0.0.1:8090", "--speed", "2"])
+    expect say("bob", "probe 30 9").starts_with("Square 30 9 is purple, and wet with 30 units")
+  })
+}
+
+test "the server stops cleanly even if it can't save the time that has passed" {
+  with_server(() => {
+    paint_wet_line()
+    move_clock(1h)
+    set_disk_fault(:full)
+    since = checkpoint()
+    send_sigterm()
+    expect since.exit_codes() == [0]
+
+    set_disk_fault(:ok)
+    start([])
+    expect row("bob", 10).starts_with(after_an_hour)
+  })
+}
+
 test "the paper ages even when the disk is full" {
   with_server(() => {
     paint_wet_line()

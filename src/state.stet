@@ -1,5 +1,5 @@
 // What the server saves, and how the paper keeps up with the clock. Nothing runs in the background:
-// the minutes that have passed are worked out when a visitor next paints or looks.
+// the minutes that have passed are worked out when a visitor paints or looks, or the server stops.
 import server/rules
 import server/saved_state
 import server/store
@@ -191,5 +191,13 @@ pub fn current_sheet(speed: Speed) -> Sheet {
     // Nothing is lost, since the same minutes can be worked out again.
     Log.line("can't save the passing of time: {e}")
     database.state().caught_up(Clock.now(), speed).sheet
+  }
+}
+
+// Call this as the server stops. It may restart at another speed, and that mustn't apply to the
+// time since the last visit, or how far the paper had aged would depend on who had looked.
+pub fn save_time_passed(speed: Speed) {
+  database.change(rules.no_caller(), (state, tx) => state.catch_up(tx.now, speed)) catch e {
+    Log.line("can't save the passing of time: {e}")
   }
 }
