@@ -1,4 +1,7 @@
 import ./grid
+import ./model
+import ./protocol
+import ./square { Square }
 
 type Seconds = Int where 0 <= it <= 600
 
@@ -27,4 +30,37 @@ test "a stroke doesn't age by the time that passed before it" {
   spot = Spot { x: 20, y: 10 }
   _ = state.paint(Moment.epoch() + 24h * 365_000, 1, :drop(:soda), [spot])
   expect state.sheet.at(spot).water == 100
+}
+
+type Tenths = Int where 0 <= it <= 150  // Tenths of the paper's minute.
+type Step = stroke(model.ToolName, model.Patch, model.Drops) | pause(Tenths) | look
+type Steps = List<Step> where it.size <= 10
+
+test "the mural agrees with a plain one, square by square" (steps: Steps, speed: Speed) {
+  var state = State {}, plain = model.Mural(), now = Moment.from_seconds(1_800_000_000)
+  var first_stroke: Moment? = none, minutes = 0
+  for step in steps + [Step.pause(35), :look] {
+    match step {
+      :stroke(name, patch, drops) => {
+        if first_stroke is none { first_stroke = now }
+        :paint(tool, spots) = protocol.parse(patch.command(name)) else panic("not a stroke")
+        for _ in 0..drops {
+          outcomes = state.paint(now, speed, tool, spots)
+          expect outcomes.count(it => it is :taken) == plain.fill(name.name, patch)
+        }
+      }
+      :pause(tenths) => {
+        now = now + 6s * tenths / speed
+        due = (now - (first_stroke else now)).micros() / (60_000_000 / speed)
+        plain.wait(due - replace(edit minutes, due))
+        continue
+      }
+      :look => state.catch_up(now, speed)
+    }
+
+    for spot in grid.rectangle(Spot { x: 1, y: 1 }, Spot { x: 36, y: 20 }) {
+      Square { is_waxed, water, acid, alkali, buffer, .. } = state.sheet.at(spot)
+      expect model.Cell { is_waxed, water, acid, alkali, buffer } == plain.at(spot.x, spot.y)
+    }
+  }
 }
