@@ -3,6 +3,7 @@ import tasks
 import server/scenarios {
   checkpoint, move_clock, power_loss, send_sigterm, set_disk_fault, start, wait, write_bytes,
 }
+import ./model
 
 with scenarios
 
@@ -270,5 +271,68 @@ test "a look that races with a stroke neither loses it nor counts a minute twice
 
     // The square began with 60 units of water, lost one, and got a drop of 300.
     expect say("ann", "probe 9 9").starts_with("Square 9 9 is purple, and wet with 359 units")
+  })
+}
+
+type HalfMinutes = Int where 1 <= it <= 150
+type Event = stroke(model.ToolName, model.Patch) | pause(HalfMinutes) | look | power_cut | restart
+type Events = List<Event> where it.size <= 10
+
+fn expect_same_sheet(visitor: Str, plain: model.Mural) {
+  picture = say(visitor, "look")
+  expect picture.lines()[1..21].map(line => "{line[3..]}")
+    == List.filled_by(20, i => plain.letters(i + 1))
+
+  cell = plain.at(3, 2)
+  wetness = if cell.water == 0 and not cell.is_waxed { "dry" } else { "with {cell.water} unit" }
+  expect say(visitor, "probe 3 2").contains(wetness)
+}
+
+// The talking takes a few seconds in all, so only the pauses can complete a minute.
+test "the server agrees with a plain mural, through pauses and restarts" (events: Events) {
+  with_server(() => {
+    var plain = model.Mural(), half_minutes = 0
+    for i, event in [Event.stroke(:lemon, :across)] + events {
+      visitor = "visitor-{i}"
+      match event {
+        :stroke(tool, patch) => {
+          count = plain.fill(tool.name, patch)
+          expect say(visitor, patch.command(tool)).cut('.').0.words().has("{count}")
+        }
+        :pause(length) => {
+          move_clock(30s * length)
+          plain.wait((half_minutes + length) / 2 - half_minutes / 2)
+          half_minutes += length
+        }
+        :look => expect_same_sheet(visitor, plain)
+        :restart => start([])
+        :power_cut => {
+          power_loss()
+          start([])
+        }
+      }
+    }
+
+    expect_same_sheet("bob", plain)
+  })
+}
+
+test "when visitors paint at once and anything fails, each stroke lands whole and at most once" {
+  with_server(() => {
+    // Each has a row of its own, and they're painted when a minute is waiting to be caught up.
+    _ = say("ann", "wax 1 2 36 2")
+    move_clock(1m)
+    rows = [1, 3]
+    replies = simulate(() => tasks.map(rows, y => say("painter-{y}", "lemon 1 {y} 36 {y}")))
+
+    power_loss()
+    start([])
+    for i, y in rows {
+      letters = row("bob", y)
+      has_landed = letters == "P".repeat(36)  // A second drop would have made it red.
+      expect has_landed or letters == ".".repeat(36)
+      if replies[i].starts_with("Put ") { expect has_landed }
+      if replies[i].contains("nothing was painted") { expect not has_landed }
+    }
   })
 }
