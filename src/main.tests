@@ -161,6 +161,18 @@ test "paint bleeds as time passes" {
   })
 }
 
+test "a visitor sees each minute as soon as it's over, and no sooner" {
+  with_server(() => {
+    _ = say("ann", "water 1 1")
+    for water in [60, 59] {
+      move_clock(58s)
+      expect say("ann", "probe 9 9").contains("with {water} units of water")
+      move_clock(2s)
+      expect say("ann", "probe 9 9").contains("with {water - 1} units of water")
+    }
+  })
+}
+
 test "--speed makes the paper's time pass faster" {
   scenarios.run(main, settings: ["--listen", "127.0.0.1:8090", "--speed", "60"], () => {
     paint_wet_line()
