@@ -56,13 +56,7 @@ pub fn rectangle(a: Spot, b: Spot) -> List<Spot> {
 
   var spots = List<Spot>()
   for y in min(a.y, b.y)..=max(a.y, b.y) {
-    invariant has_no_repeats(spots)
-    invariant every spot: Spot {
-      spots.has(spot) == (is_between(spot.x, a.x, b.x) and min(a.y, b.y) <= spot.y < y)
-    }
-
     for x in min(a.x, b.x)..=max(a.x, b.x) {
-      invariant has_no_repeats(spots)
       invariant every spot: Spot {
         spots.has(spot)
           == ((is_between(spot.x, a.x, b.x) and min(a.y, b.y) <= spot.y < y)

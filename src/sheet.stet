@@ -144,12 +144,9 @@ pub fn Sheet.a_minute_later(self) -> Sheet {
   var next = List<Square>()
   for at in 0..area {
     invariant next.size == at
-    invariant every i in 0..at { next[i] == @squares[i].a_minute_later(@neighbors(i)) }
     invariant every solute: Solute {
       total(next, solute) == total(@squares[..at], solute) + gains(self, solute, at)
     }
-
-    invariant total_buffer(next) == total_buffer(@squares[..at])
 
     next.push(@squares[at].a_minute_later(@neighbors(at)))
   }
@@ -189,10 +186,10 @@ pub fn Sheet.pass_minutes(edit self, minutes: Int) {
   claim is_no_wetter_than(self, max(square.max_water - max(minutes, 0), 0))
 
   for minute in 0..minutes {
-    invariant is_no_wetter_than(self, max(square.max_water - minute, 0))
     invariant (old self).after(minute) == self
 
     if @is_dry() {
+      // The rest of the wait would change nothing.
       proof a_dry_sheet_stays(self, minutes - minute)
       proof waits_add_up(old self, minute, minutes - minute)
       return

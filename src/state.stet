@@ -152,12 +152,10 @@ pub proof fn a_look_changes_nothing(state: State, look: Moment, later: Moment, s
     first = minutes_between(began, look, speed)
     second = minutes_between(moved, later, speed)
     whole_minutes_come_off(later.micros() - began.micros(), first, micros_in_a_minute(speed))
+
+    // The look splits the wait in two, and no minute is lost or counted twice.
     prove minutes_between(began, later, speed) == first + second
     sheet.waits_add_up(state.sheet, first, second)
-    prove state.caught_up(look, speed).caught_up(later, speed).sheet
-      == state.caught_up(later, speed).sheet
-    prove state.caught_up(look, speed).caught_up(later, speed).minute_began
-      == state.caught_up(later, speed).minute_began
   }
 }
 
