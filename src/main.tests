@@ -11,6 +11,9 @@ fn with_server(scenario: fn()) {
   scenarios.run(main, settings: ["--listen", "127.0.0.1:8090"], scenario)
 }
 
+// Stops the server first, if it's running.
+fn start_at_speed(speed: Speed) { start(["--listen", "127.0.0.1:8090", "--speed", "{speed}"]) }
+
 // Sends a line on the visitor's connection, which stays open. Returns the reply without the
 // welcome or the empty line that ends it.
 fn say(visitor: Str, line: Str) -> Text {
@@ -200,8 +203,30 @@ test "a restart at another speed finds the same paper, whether or not anyone had
 
     // Ten minutes passed at the old speed, and twenty more pass at the new one.
     move_clock(10m)
-    start(["--listen", "127.0.0.1:8090", "--speed", "2"])
+    start_at_speed(2)
     expect say("bob", "probe 30 9").starts_with("Square 30 9 is purple, and wet with 30 units")
+  })
+}
+
+test "after a crash, a restart at another speed doesn't recount the time since the last look" {
+  with_server(() => {
+    _ = say("ann", "water 9 9")
+    move_clock(10m)
+    if each(true, false) { _ = say("ann", "look") }
+    power_loss()
+    start_at_speed(2)
+    expect say("bob", "probe 30 9").starts_with("Square 30 9 is purple, and wet with 50 units")
+  })
+}
+
+test "half a minute on the paper is still half a minute after a restart at another speed" {
+  with_server(() => {
+    _ = say("ann", "water 9 9")
+    move_clock(30s)
+    start_at_speed(10)
+    expect say("bob", "probe 30 9").starts_with("Square 30 9 is purple, and wet with 60 units")
+    move_clock(3s)
+    expect say("bob", "probe 30 9").starts_with("Square 30 9 is purple, and wet with 59 units")
   })
 }
 
