@@ -373,3 +373,45 @@ test "when visitors paint at once and anything fails, each stroke lands whole an
     }
   })
 }
+
+// A sheet that's soaked all over loses a unit of water a minute, so it shows its age.
+fn soak_sheet() {
+  for _ in 0..2 {
+    expect say("ann", "water fill 1 1 36 20") == "Put water on 720 squares."
+  }
+}
+
+fn minutes_since_soaking(visitor: Str) -> Int {
+  water = say(visitor, "probe 1 1").lines()[0].words().filter_map(word => word.to_int()).get(2)
+  600 - (water else panic("the sheet is dry"))
+}
+
+type Gentle = Int where 1 <= it <= 20  // The sheet stays wet through a test at these speeds.
+type Seconds = Int where 0 <= it <= 150
+data Run { length: Seconds, ends_with_look: Bool, crashes: Bool, next_speed: Gentle }
+type Runs = List<Run> where it.size <= 6
+
+test "each second ages the paper once, at the speed that it passed at" (runs: Runs) {
+  with_server(() => {
+    // The age is in the paper's milliseconds.
+    var speed = 1, age = 0, counted_until = checkpoint().at
+    soak_sheet()
+    for i, run in runs {
+      move_clock(1s * run.length)
+      if run.ends_with_look { _ = say("visitor-{i}", "look") }
+      if run.crashes { power_loss() } else { send_sigterm() }
+
+      now = checkpoint().at
+      age += (now - replace(edit counted_until, now)) * speed
+      speed = run.next_speed
+      start_at_speed(run.next_speed)
+    }
+
+    // A reply takes 100 ms, so these two probes fall on either side of the end of a minute.
+    age += (checkpoint().at - counted_until) * speed
+    minutes = age / 60_000 + 2
+    move_clock(1ms * ((minutes * 60_000 - age) / speed - 50))
+    expect minutes_since_soaking("bob") == minutes - 1
+    expect minutes_since_soaking("bob") == minutes
+  })
+}
