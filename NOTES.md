@@ -4,8 +4,8 @@
 SPEC.md leaves these open. Each says what the program does until the owner decides otherwise.
 - **Does buffer bleed?** No. Its water does, but the buffer clings to the square where it fell. A hidden drawing would otherwise be a blur by the time it emerged.
 - **Is wax forever?** No. Anyone may scrape it off, or one visitor could seal the whole mural for good.
-- **Does the paper age while the server is off?** Yes. It catches up when the next visitor comes.
-- **Is it worth a background task to keep rule 7 in two rare cases?** There's none, so the server only learns the time at a visit or a clean stop, and in these cases a look does make a difference. If the clock is set back, up to all the time between the visits on either side of that is lost. And if the server crashes and restarts with another `--speed`, all the time since the last visit counts at the new speed. A task that looked once a minute would cut each error to a minute of real time, and cost a save each minute while the paper is wet.
+- **Does the paper age while the server is off?** Yes, at the speed that the server last ran at.
+- **Is it worth a background task to keep rule 7 when the clock is set back?** There's none, so the server only learns the time at a visit, and up to all the time between the visits on either side of that is lost. A task that looked once a minute would cut the error to a minute of real time, and cost a save each minute while the paper is wet.
 
 ## Rules that must always hold
 1. Acid and alkali cancel one for one, and a unit of buffer absorbs one unit of either until it's used up.
@@ -26,7 +26,8 @@ SPEC.md leaves these open. Each says what the program does until the owner decid
 - A square holds up to 600 units of water, and sheds the rest. A drop that would take it past 100,000 units of free acid, alkali or buffer runs off whole, and the visitor is told.
 - A waxed square keeps its color and its water, and drops slide off it.
 - A stroke puts one drop on each of its squares, even where it crosses itself. If any corner is off the sheet, nothing is painted.
-- If the clock is set back, the paper carries on from the new time. Time that passed while the server was off counts at the speed that it restarts with.
+- If the clock is set back, the paper carries on from the new time.
+- A new `--speed` applies from when the server begins to listen. If it can't be saved, the server exits with 1. A mural that was saved without a speed has speed 1 until then.
 - A line that isn't a command gets advice, and the connection stays open, since people type here. One that begins as HTTP is closed. Commands may be in either case, and empty lines are ignored.
 - A line may have 1,024 bytes. A visitor who's silent for six hours is disconnected.
 - There are no accounts or quotas, so anyone who can connect can paint over anything.

@@ -16,17 +16,26 @@ data Options is cli.Cli {
   speed: Speed = 1,     // how many times faster than life the paper bleeds and dries
 }
 
+fn set_speed_or_quit(speed: Speed) {
+  state.set_speed(speed) catch e {
+    Log.line("can't save the new --speed: {e}")
+    tasks.quit(1)
+  }
+}
+
 fn serve(address: net.Address, speed: Speed) {
   has_listened = listener.serve(
     address.host,
     address.port,
     talk.options,
-    port => Console.line("listening on {address.line_with_port(port)}"),
-    connection => talk.handle_connection(edit connection, speed),
+    port => {
+      set_speed_or_quit(speed)  // A start that can't listen leaves the speed as it was.
+      Console.line("listening on {address.line_with_port(port)}")
+    },
+    connection => talk.handle_connection(edit connection),
     talk.send_goodbye,
   )
   if not has_listened { tasks.quit(1) }
-  state.save_time_passed(speed)
 }
 
 // The exit code is 2 for a bad option, 3 if the data is in use, 4 if it's damaged, and 1 for any

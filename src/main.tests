@@ -199,11 +199,12 @@ test "a restart at another speed finds the same paper, whether or not anyone had
     _ = say("ann", "water 9 9")
     move_clock(10m)
     if each(false, true) { _ = say("ann", "look") }
-    send_sigterm()
+    if each(false, true) { power_loss() } else { send_sigterm() }
 
-    // Ten minutes passed at the old speed, and twenty more pass at the new one.
+    // The old speed holds until the restart, so twenty minutes pass before it and ten after.
     move_clock(10m)
     start_at_speed(2)
+    move_clock(5m)
     expect say("bob", "probe 30 9").starts_with("Square 30 9 is purple, and wet with 30 units")
   })
 }
@@ -230,11 +231,27 @@ test "half a minute on the paper is still half a minute after a restart at anoth
   })
 }
 
-test "the server stops cleanly even if it can't save the time that has passed" {
+test "on a full disk, the server starts at the speed that it had, and refuses another" {
+  with_server(() => {
+    paint_wet_line()
+    send_sigterm()
+    set_disk_fault(:full)
+    since = checkpoint()
+    start_at_speed(2)
+    expect since.exit_codes() == [1] and since.was_logged("can't save the new --speed")
+
+    start_at_speed(1)
+    move_clock(1h)
+    expect row("bob", 10).starts_with(after_an_hour)
+  })
+}
+
+test "a stop on a full disk is clean, and loses no time" {
   with_server(() => {
     paint_wet_line()
     move_clock(1h)
     set_disk_fault(:full)
+    _ = say("ann", "look")
     since = checkpoint()
     send_sigterm()
     expect since.exit_codes() == [0]

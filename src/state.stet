@@ -1,5 +1,5 @@
 // What the server saves, and how the paper keeps up with the clock. Nothing runs in the background:
-// the minutes that have passed are worked out when a visitor paints or looks, or the server stops.
+// the minutes that have passed are worked out when a visitor next paints or looks.
 import server/rules
 import server/saved_state
 import server/store
@@ -15,6 +15,9 @@ pub type State {
 
   // When the sheet's current minute began. A new sheet stays damp until its first stroke.
   minute_began: Moment? = none,
+
+  // It's saved, so that a restart can't count time that has already passed at another speed.
+  speed: Speed = 1,
 }
 
 pub State is store.Tables
@@ -29,10 +32,10 @@ pub State is saved_state.Stored {
     }
 
     // A change brings the paper up to its own time, unless it leaves a new sheet untouched.
-    proved require if after.minute_began is some(began) {
-      0 <= tx.now.micros() - began.micros() < micros_in_a_minute(1)
-    } else {
+    proved require if after.minute_began is none {
       before.minute_began is none and after.sheet == before.sheet
+    } else {
+      after.is_in_step(tx.now)
     }
   }
 }
@@ -69,92 +72,118 @@ spec fn minutes_between(from: Moment, to: Moment, speed: Speed) -> Int {
 }
 
 // The sheet as a visitor should find it at this time, if nobody has painted since it was saved.
-spec fn State.sheet_at(self, now: Moment, speed: Speed) -> Sheet? {
+spec fn State.sheet_at(self, now: Moment) -> Sheet? {
   began = @minute_began else return @sheet
-  @sheet.after(minutes_between(began, now, speed))
+  @sheet.after(minutes_between(began, now, @speed))
 }
 
 // Whether `now` falls in the sheet's current minute.
-spec fn State.is_in_step(self, now: Moment, speed: Speed) -> Bool {
-  @minute_began is some(began) and minutes_between(began, now, speed) == 0
+spec fn State.is_in_step(self, now: Moment) -> Bool {
+  @minute_began is some(began) and minutes_between(began, now, @speed) == 0
 }
 
 // This is negative if the clock has been set back.
-fn State.minutes_behind(self, now: Moment, speed: Speed) -> Int {
+fn State.minutes_behind(self, now: Moment) -> Int {
   began = @minute_began else return 0
-  (now - began).micros().floor_div(minute_at(speed).micros())
+  (now - began).micros().floor_div(minute_at(@speed).micros())
 }
 
 // Whether the sheet can be shown as it was saved.
-fn State.is_current(self, now: Moment, speed: Speed) -> Bool {
-  claim if result { @sheet_at(now, speed) == @sheet } by {
+fn State.is_current(self, now: Moment) -> Bool {
+  claim if result { @sheet_at(now) == @sheet } by {
     if @sheet.is_dry() and @minute_began is some(began) {
-      sheet.a_dry_sheet_stays(@sheet, minutes_between(began, now, speed))
+      sheet.a_dry_sheet_stays(@sheet, minutes_between(began, now, @speed))
     }
   }
 
-  @sheet.is_dry() or @minutes_behind(now, speed) == 0
+  @sheet.is_dry() or @minutes_behind(now) == 0
 }
 
 // If the clock has been set back, the paper carries on from the new time without changing.
-fn State.catch_up(edit self, now: Moment, speed: Speed) {
-  claim (old self).sheet_at(now, speed) == @sheet
-  claim if old @minute_began is none { @minute_began is none } else { @is_in_step(now, speed) }
+fn State.catch_up(edit self, now: Moment) {
+  claim (old self).sheet_at(now) == @sheet
+  claim if old @minute_began is none { @minute_began is none } else { @is_in_step(now) }
 
   // What's left over of a minute counts toward the next.
   claim if old @minute_began is some(before) and before <= now {
     @minute_began is some(after)
       and after.micros() - before.micros()
-        == minutes_between(before, now, speed) * micros_in_a_minute(speed)
+        == minutes_between(before, now, @speed) * micros_in_a_minute(@speed)
   }
 
   began = @minute_began else return
-  minutes = @minutes_behind(now, speed)
+  minutes = @minutes_behind(now)
   @sheet.pass_minutes(minutes)
-  @minute_began = began + minute_at(speed) * minutes
+  @minute_began = began + minute_at(@speed) * minutes
 }
 
-fn State.paint(edit self, now: Moment, speed: Speed, tool: Tool, spots: [Spot]) -> List<Outcome> {
+fn State.paint(edit self, now: Moment, tool: Tool, spots: [Spot]) -> List<Outcome> {
   proved require grid.has_no_repeats(spots)
 
   // A stroke lands on the sheet as it is now, and doesn't age by the time that passed before it.
-  claim (old self).sheet_at(now, speed) is some(found)
+  claim (old self).sheet_at(now) is some(found)
     and sheet.is_one_stroke(tool, spots, found, @sheet, result)
-  claim @is_in_step(now, speed)
+  claim @is_in_step(now)
 
   // Nor does it put off the paper's next minute, or bring it forward.
   claim if old @minute_began is none {
     @minute_began == now
   } else {
-    @minute_began == (old self).caught_up(now, speed).minute_began
+    @minute_began == (old self).caught_up(now).minute_began
   }
 
   if @minute_began is none { @minute_began = now }
-  @catch_up(now, speed)
+  @catch_up(now)
   @sheet.paint(tool, spots)
 }
 
-fn State.caught_up(self, now: Moment, speed: Speed) -> State {
+// How long a part of the paper's minute takes at another speed.
+fn rescaled(part: Duration, from: Speed, to: Speed) -> Duration {
+  require 0s <= part < minute_at(from)
+
+  claim 0s <= result < minute_at(to)
+
+  // It's the same share of a minute, rounded down to a microsecond.
+  claim result.micros() == part.micros() * micros_in_a_minute(to) / micros_in_a_minute(from)
+
+  part * minute_at(to).micros() / minute_at(from).micros()
+}
+
+fn State.set_speed(edit self, now: Moment, speed: Speed) {
+  // **Speed.** The time until now counts at the old speed.
+  claim @speed == speed and (old self).sheet_at(now) == @sheet
+  claim if old @minute_began is none { @minute_began is none } else { @is_in_step(now) }
+
+  // A minute that was half over still is.
+  claim if (old self).caught_up(now).minute_began is some(before) {
+    @minute_began == now - rescaled(now - before, old @speed, speed)
+  }
+
+  @catch_up(now)
+  if @minute_began is some(began) { @minute_began = now - rescaled(now - began, @speed, speed) }
+  @speed = speed
+}
+
+fn State.caught_up(self, now: Moment) -> State {
   var state = copy self
-  state.catch_up(now, speed)
+  state.catch_up(now)
   state
 }
 
 // **Looking.** A look leaves no trace in what any later visit finds, and so no number of looks
 // does.
-pub proof fn a_look_changes_nothing(state: State, look: Moment, later: Moment, speed: Speed) {
+pub proof fn a_look_changes_nothing(state: State, look: Moment, later: Moment) {
   require look <= later, if state.minute_began is some(began) { began <= look }
 
-  claim state.caught_up(look, speed).caught_up(later, speed) == state.caught_up(later, speed)
+  claim state.caught_up(look).caught_up(later) == state.caught_up(later)
 
-  if state.minute_began is some(began)
-      and state.caught_up(look, speed).minute_began is some(moved) {
-    first = minutes_between(began, look, speed)
-    second = minutes_between(moved, later, speed)
-    whole_minutes_come_off(later.micros() - began.micros(), first, micros_in_a_minute(speed))
+  if state.minute_began is some(began) and state.caught_up(look).minute_began is some(moved) {
+    first = minutes_between(began, look, state.speed)
+    second = minutes_between(moved, later, state.speed)
+    whole_minutes_come_off(later.micros() - began.micros(), first, micros_in_a_minute(state.speed))
 
     // The look splits the wait in two, and no minute is lost or counted twice.
-    prove minutes_between(began, later, speed) == first + second
+    prove minutes_between(began, later, state.speed) == first + second
     sheet.waits_add_up(state.sheet, first, second)
   }
 }
@@ -166,36 +195,34 @@ proof fn whole_minutes_come_off(span: Int, minutes: Int, length: Int) {
 }
 
 // Returns once the stroke is on disk.
-pub fn paint(speed: Speed, tool: Tool, spots: [Spot]) -> List<Outcome> {
+pub fn paint(tool: Tool, spots: [Spot]) -> List<Outcome> {
   proved require grid.has_no_repeats(spots)
 
   // The whole stroke is one change, and it succeeds only if the store has saved that.
   claim saved_state.Database.change.calls.size <= 1
   claim if succeeds { saved_state.Database.change returned _ }
 
-  database.change(rules.no_caller(), (state, tx) => state.paint(tx.now, speed, tool, spots))
+  database.change(rules.no_caller(), (state, tx) => state.paint(tx.now, tool, spots))
 }
 
 // Returns the sheet as it is now. Any minutes that this has to work out are saved, so that the next
 // visitor needn't repeat them.
-pub fn current_sheet(speed: Speed) -> Sheet {
+pub fn current_sheet() -> Sheet {
   saved = database.state()
-  if saved.is_current(Clock.now(), speed) { return saved.sheet }
+  if saved.is_current(Clock.now()) { return saved.sheet }
 
   database.change(rules.no_caller(), (state, tx) => {
-    state.catch_up(tx.now, speed)
+    state.catch_up(tx.now)
     state.sheet
   }) catch e {
     // Nothing is lost, since the same minutes can be worked out again.
     Log.line("can't save the passing of time: {e}")
-    database.state().caught_up(Clock.now(), speed).sheet
+    database.state().caught_up(Clock.now()).sheet
   }
 }
 
-// Call this as the server stops. It may restart at another speed, and that mustn't apply to the
-// time since the last visit, or how far the paper had aged would depend on who had looked.
-pub fn save_time_passed(speed: Speed) {
-  database.change(rules.no_caller(), (state, tx) => state.catch_up(tx.now, speed)) catch e {
-    Log.line("can't save the passing of time: {e}")
-  }
+// Returns once the speed is on disk. If it's there already, this works even on a full disk.
+pub fn set_speed(speed: Speed) {
+  if database.state().speed == speed { return }
+  database.change(rules.no_caller(), (state, tx) => state.set_speed(tx.now, speed))
 }

@@ -6,9 +6,9 @@ import ./square { Square }
 type Seconds = Int where 0 <= it <= 600
 
 fn wet_mural(now: Moment, speed: Speed) -> State {
-  var state = State {}
+  var state = State { speed }
   patch = grid.rectangle(Spot { x: 1, y: 1 }, Spot { x: 4, y: 4 })
-  _ = state.paint(now, speed, :drop(:lemon), patch)
+  _ = state.paint(now, :drop(:lemon), patch)
   state
 }
 
@@ -17,10 +17,10 @@ test "the paper ages the same however often it's looked at" (gaps: [Seconds; 4],
   var now = Moment.epoch(), watched = wet_mural(now, speed), unwatched = copy watched
   for gap in gaps {
     now = now + 1s * gap
-    watched.catch_up(now, speed)
+    watched.catch_up(now)
   }
 
-  unwatched.catch_up(now, speed)
+  unwatched.catch_up(now)
   expect watched.sheet == unwatched.sheet
   expect watched.minute_began == unwatched.minute_began
 }
@@ -28,7 +28,7 @@ test "the paper ages the same however often it's looked at" (gaps: [Seconds; 4],
 test "a stroke doesn't age by the time that passed before it" {
   var state = wet_mural(Moment.epoch(), 1)
   spot = Spot { x: 20, y: 10 }
-  _ = state.paint(Moment.epoch() + 24h * 365_000, 1, :drop(:soda), [spot])
+  _ = state.paint(Moment.epoch() + 24h * 365_000, :drop(:soda), [spot])
   expect state.sheet.at(spot).water == 100
 }
 
@@ -37,7 +37,7 @@ type Step = stroke(model.ToolName, model.Patch, model.Drops) | pause(Tenths) | l
 type Steps = List<Step> where it.size <= 10
 
 test "the mural agrees with a plain one, square by square" (steps: Steps, speed: Speed) {
-  var state = State {}, plain = model.Mural(), now = Moment.from_seconds(1_800_000_000)
+  var state = State { speed }, plain = model.Mural(), now = Moment.from_seconds(1_800_000_000)
   var first_stroke: Moment? = none, minutes = 0
   for step in steps + [Step.pause(35), :look] {
     match step {
@@ -45,7 +45,7 @@ test "the mural agrees with a plain one, square by square" (steps: Steps, speed:
         if first_stroke is none { first_stroke = now }
         :paint(tool, spots) = protocol.parse(patch.command(name)) else panic("not a stroke")
         for _ in 0..drops {
-          outcomes = state.paint(now, speed, tool, spots)
+          outcomes = state.paint(now, tool, spots)
           expect outcomes.count(it => it is :taken) == plain.fill(name.name, patch)
         }
       }
@@ -55,7 +55,7 @@ test "the mural agrees with a plain one, square by square" (steps: Steps, speed:
         plain.wait(due - replace(edit minutes, due))
         continue
       }
-      :look => state.catch_up(now, speed)
+      :look => state.catch_up(now)
     }
 
     for spot in grid.rectangle(Spot { x: 1, y: 1 }, Spot { x: 36, y: 20 }) {

@@ -5,7 +5,7 @@ import ./grid { height, Spot, width }
 import ./protocol
 import ./report
 import ./square { Tool }
-import ./state { Speed }
+import ./state
 import ./view
 
 const max_line_size = 1_024
@@ -21,9 +21,9 @@ const welcome: Text = """
   Type look or color to see it, or help to learn how to paint.
   """
 
-pub fn handle_connection(edit connection: listener.Connection, speed: Speed) {
+pub fn handle_connection(edit connection: listener.Connection) {
   // No line is painted twice.
-  claim before state.paint(_, _, _) {
+  claim before state.paint(_, _) {
     state.paint.calls.size < listener.Connection.read_line.calls.size
   }
 
@@ -42,7 +42,7 @@ pub fn handle_connection(edit connection: listener.Connection, speed: Speed) {
       continue
     }
 
-    reply(edit connection, answer(request, speed))
+    reply(edit connection, answer(request))
     if request is :quit { return }
   }
 }
@@ -50,28 +50,28 @@ pub fn handle_connection(edit connection: listener.Connection, speed: Speed) {
 // An empty line ends each reply, and no reply has one inside it.
 fn reply(edit connection: listener.Connection, text: Str) { connection.send("{text}\n\n") }
 
-fn answer(request: protocol.Request, speed: Speed) -> Text {
+fn answer(request: protocol.Request) -> Text {
   proved require if request is :paint(_, spots) { grid.has_no_repeats(spots) }
 
   match request {
-    :paint(tool, spots) => paint(speed, tool, spots)
-    :look(style) => view.draw(state.current_sheet(speed), style)
-    :probe(spot) => report.of_square(spot, state.current_sheet(speed).at(spot))
+    :paint(tool, spots) => paint(tool, spots)
+    :look(style) => view.draw(state.current_sheet(), style)
+    :probe(spot) => report.of_square(spot, state.current_sheet().at(spot))
     :help => protocol.help
     :quit => "Goodbye."
   }
 }
 
-fn paint(speed: Speed, tool: Tool, spots: [Spot]) -> Text {
+fn paint(tool: Tool, spots: [Spot]) -> Text {
   proved require grid.has_no_repeats(spots)
 
   // **Confirming.** A stroke is tried once, since a failed save may still have reached the disk.
   // It's confirmed only after it's saved, with the outcomes that came back.
   claim state.paint.calls.size <= 1
-  claim before state.paint(_, used, squares) { used == tool and squares == spots }
+  claim before state.paint(used, squares) { used == tool and squares == spots }
   claim before report.of_stroke(used, outcomes) { used == tool and state.paint returned outcomes }
 
-  outcomes = state.paint(speed, tool, spots) catch e {
+  outcomes = state.paint(tool, spots) catch e {
     Log.line("can't save a stroke: {e}")
     if e.had_no_effect() {
       return "Sorry: that couldn't be saved, so nothing was painted."
