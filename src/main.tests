@@ -281,6 +281,19 @@ test "setting the clock back neither rewinds the paper nor stops it" {
   })
 }
 
+test "an hour in which the clock is set back still passes, whether or not anyone looks" {
+  with_server(() => {
+    paint_wet_line()
+    is_watched = each(true, false)
+    wait(30m, jumps: 30)
+    if is_watched { _ = say("ann", "look") }
+    move_clock(-2h)
+    if is_watched { _ = say("ann", "look") }
+    wait(30m, jumps: 30)
+    expect row("bob", 10).starts_with(after_an_hour)
+  })
+}
+
 test "when visitors look at once, the hour that has passed is counted once" {
   with_server(() => {
     paint_wet_line()
