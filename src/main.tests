@@ -445,3 +445,39 @@ test "each second ages the paper once, at the speed that it passed at" (runs: Ru
     expect minutes_since_soaking("bob") == minutes
   })
 }
+
+type Slow = Int where 1 <= it <= 5
+type Minutes = Int where 0 <= it <= 10
+type Doublings = Int where 0 <= it <= 20  // A second, doubled this many times, is up to 12 days.
+type Sequel = nothing | look | power_cut
+data Setback { after: Minutes, size: Doublings, sequel: Sequel }
+type Setbacks = List<Setback> where it.size <= 4
+
+test "setting the clock back loses two real minutes at most" (setbacks: Setbacks, speed: Slow) {
+  with_server(() => {
+    start_at_speed(speed)
+    began = checkpoint().since
+    soak_sheet()
+    var last_seen = 0
+    for i, setback in setbacks {
+      wait(1m * setback.after)
+      move_clock(-1s * 2.pow(setback.size))
+      match setback.sequel {
+        :nothing => {}
+        :look => last_seen = minutes_since_soaking("visitor-{i}")
+        :power_cut => {
+          power_loss()
+          start([])
+        }
+      }
+    }
+
+    wait(each(0m, 5m))
+    passed = 1ms * (checkpoint().since - began)
+    seen = minutes_since_soaking("bob")
+    expect seen >= (passed - 2m * setbacks.size) * speed / 1m
+
+    // The minute that it's set back in may be cut short, but none is ever undone.
+    expect last_seen <= seen <= passed * speed / 1m + setbacks.size
+  })
+}
