@@ -34,6 +34,7 @@ fn serve(address: net.Address, speed: Speed) {
     },
     connection => talk.handle_connection(edit connection),
     talk.send_goodbye,
+    background: state.keep_time,
   )
   if not has_listened { tasks.quit(1) }
 }

@@ -1,5 +1,6 @@
-// What the server saves, and how the paper keeps up with the clock. Nothing runs in the background:
-// the minutes that have passed are worked out when a visitor next paints or looks.
+// What the server saves, and how the paper keeps up with the clock. The minutes that have passed
+// are worked out when a visitor paints or looks, and the server looks once a minute itself.
+import tasks
 import server/rules
 import server/saved_state
 import server/store
@@ -218,6 +219,15 @@ pub fn current_sheet() -> Sheet {
     // Nothing is lost, since the same minutes can be worked out again.
     Log.line("can't save the passing of time: {e}")
     database.state().caught_up(Clock.now()).sheet
+  }
+}
+
+// Looks at the sheet until it's canceled. If the clock is set back, there's no telling how long it
+// has been since the last look, so this keeps that time short.
+pub fn keep_time() {
+  loop {
+    _ = current_sheet()
+    if tasks.sleep(1m) is not :woke { return }
   }
 }
 
