@@ -254,6 +254,14 @@ pub fn Square.a_minute_later(self, neighbors: Neighbors) -> Square {
 
   claim all_buffer(result) == all_buffer(self)
 
+  // What bleeds in reacts as a drop does, so buffer is only used up by what doesn't cancel.
+  claim {
+    sourness = @acid + @gain(neighbors, :acid) - @alkali - @gain(neighbors, :alkali)
+    result.acid == max(sourness - @buffer, 0)
+      and result.alkali == max(-sourness - @buffer, 0)
+      and result.buffer == max(@buffer - sourness.abs(), 0)
+  }
+
   // A dry square may get wet, but nothing else about it changes.
   claim if @water == 0 { same_but_for_water(result, self) }
 
