@@ -119,11 +119,12 @@ fn State.catch_up(edit self, now: Moment) {
 }
 
 fn State.paint(edit self, now: Moment, tool: Tool, spots: [Spot]) -> List<Outcome> {
-  proved require grid.has_no_repeats(spots)
-
   // A stroke lands on the sheet as it is now, and doesn't age by the time that passed before it.
-  claim (old self).sheet_at(now) is some(found)
-    and sheet.is_one_stroke(tool, spots, found, @sheet, result)
+  claim if grid.has_no_repeats(spots) {
+    (old self).sheet_at(now) is some(found)
+      and sheet.is_one_stroke(tool, spots, found, @sheet, result)
+  }
+
   claim @is_in_step(now)
 
   // Nor does it put off the paper's next minute, or bring it forward.
@@ -203,7 +204,14 @@ pub fn paint(tool: Tool, spots: [Spot]) -> List<Outcome> {
   claim saved_state.Database.change.calls.size <= 1
   claim if succeeds { saved_state.Database.change returned _ }
 
-  database.change(rules.no_caller(), (state, tx) => state.paint(tx.now, tool, spots))
+  database.change(rules.no_caller(), (state, tx) => {
+    claim if grid.has_no_repeats(spots) {
+      (old state).sheet_at(tx.now) is some(found)
+        and sheet.is_one_stroke(tool, spots, found, state.sheet, result)
+    }
+
+    state.paint(tx.now, tool, spots)
+  })
 }
 
 // Returns the sheet as it is now. Any minutes that this has to work out are saved, so that the next

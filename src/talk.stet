@@ -27,8 +27,20 @@ pub fn handle_connection(edit connection: listener.Connection) {
     state.paint.calls.size < listener.Connection.read_line.calls.size
   }
 
+  // What's done is what the latest line asks for, so a mistake can't repeat an earlier stroke.
+  claim before protocol.parse(typed) { last listener.Connection.read_line returned typed }
+  claim before answer(asked) {
+    last protocol.parse returned asked and after answer(_) returned _ { protocol.parse called }
+  }
+
+  claim before state.paint(tool, spots) {
+    last protocol.parse returned asked and asked == :paint(tool, spots)
+  }
+
   reply(edit connection, welcome)
   loop {
+    invariant state.paint.calls.size <= listener.Connection.read_line.calls.size
+
     connection.mark_idle()  // A shutdown doesn't wait for a visitor who is between commands.
     line = connection.read_line(max_line_size) catch :too_long {
       connection.skip_line()
