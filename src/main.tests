@@ -47,6 +47,18 @@ test "a typing mistake doesn't end the visit" {
   })
 }
 
+test "a visitor may be silent for six hours, but has five minutes to finish a line" {
+  with_server(() => {
+    (typed, patience) = each(("", 6h), ("\n", 6h), ("look\n", 6h), ("lemon 1 1", 5m))
+    _ = write_bytes("ann", typed, 1s)
+    wait(patience - 1m, jumps: 10)
+    expect not write_bytes("ann", "", 1s).is_closed()
+    wait(2m)
+    expect write_bytes("ann", "", 1s).bytes() == "You've been quiet for a long time. Goodbye.\n\n"
+    expect row("bob", 1).starts_with("..")
+  })
+}
+
 test "a shutdown says goodbye to an idle visitor, and doesn't wait for them" {
   with_server(() => {
     _ = say("ann", "help")
