@@ -167,7 +167,7 @@ pub spec fn Sheet.after(self, minutes: Int) -> Sheet? {
 pub fn Sheet.pass_minutes(edit self, minutes: Int) {
   // A wait is just one minute after another, so what's proved of `after` holds for it.
   claim (old self).after(minutes) == self
-  claim if (old self).is_dry() { self == old self } by { a_dry_sheet_stays(old self, minutes) }
+  claim if (old self).is_dry() { self == old self }
 
   // **Spreading.** No acid or alkali is ever created or lost.
   claim every solute: Solute { total(@squares, solute) == total(old @squares, solute) }
@@ -186,7 +186,7 @@ pub fn Sheet.pass_minutes(edit self, minutes: Int) {
   claim is_no_wetter_than(self, max(square.max_water - max(minutes, 0), 0))
 
   for minute in 0..minutes {
-    invariant (old self).after(minute) == self
+    invariant (old self).after(minute) == self  // Each turn is one step of `after`.
 
     if @is_dry() {
       // The rest of the wait would change nothing.
