@@ -1,11 +1,7 @@
 # Notes
 
 ## Open questions
-SPEC.md leaves these open. Each says what the program does until the owner decides otherwise.
-- **Does buffer bleed?** No. Its water does, but the buffer clings to the square where it fell. A hidden drawing would otherwise be a blur by the time it emerged.
-- **Is wax forever?** No. Anyone may scrape it off, or one visitor could seal the whole mural for good.
-- **Does the paper age while the server is off?** Yes, at the speed that the server last ran at.
-- **Should the paper keep time if the clock is set back while the disk is full?** It doesn't. Nothing can be saved then, so it goes back with the clock, as far as its last save, and waits there. No stroke is lost. Keeping time would take a second, unsaved copy of the sheet in memory.
+None.
 
 ## Rules that must always hold
 1. Acid and alkali cancel one for one, and a unit of buffer absorbs one unit of either until it's used up.
@@ -15,8 +11,14 @@ SPEC.md leaves these open. Each says what the program does until the owner decid
 5. A square's color depends only on what it contains now, and buffer never shows.
 6. A stroke that I was told about is on the sheet, whole and once, whoever else paints and even if the server crashes.
 7. The paper ages the same whether or not anyone is looking.
+8. Looking back shows exactly what a visitor would have seen at the end of that minute, whether or not anyone looked or the server was running.
+9. The past never changes. Once I've been told the minute, the count never goes lower, and each earlier minute looks the same until it's forgotten, despite later strokes, crashes, another speed or a clock set back. The one exception: if the clock is set back while nothing can be saved, the paper and its minute may go back as far as the last save.
+10. Looking back never changes the painting.
 
 ## Other rules that a visitor would notice
+- Buffer doesn't bleed. Its water does, but the buffer clings to the square where it fell.
+- Anyone may scrape wax off.
+- The paper ages while the server is off, at the speed that the server last ran at.
 - A new sheet stays damp until its first stroke, and then dries in an hour where it's left alone.
 - The paper changes once a minute. Things bleed between squares that share a side, so a diagonal line of wax is a seal. Nothing runs off the sheet's edge.
 - Water wicks into dry paper, but acid and alkali only move between two wet squares.
@@ -31,3 +33,10 @@ SPEC.md leaves these open. Each says what the program does until the owner decid
 - A line that isn't a command gets advice, and the connection stays open, since people type here. One that begins as HTTP is closed. Commands may be in either case, and empty lines are ignored.
 - A line may have 1,024 bytes. A visitor who's silent for six hours is disconnected, and so is one whose client takes over five minutes to send a line. An unfinished line is never painted.
 - There are no accounts or quotas, so anyone who can connect can paint over anything.
+- Minute 0 begins with the first stroke, and the count goes on, wet or dry, as the paper ages. A mural that was saved without a count keeps its sheet, and its last saved minute is minute 0.
+- The past reaches back to minute 0, or, after more than 1,000 strokes, to the minute of the 1,000th latest. Every saved stroke counts, even one that changed nothing. Anything earlier is forgotten.
+- `history` lists the latest 20 minutes that had strokes, counts only the latest 1,000 strokes, and names no tool or square. A minute's number has no commas, but a count does, as in `Minute 1000: 1,000 strokes.`
+- A number of minutes that's missing or isn't plain digits gets advice, and so does a replay with a STEP of 0, FROM after TO or over 24 pictures. Only then is a minute that's out of range refused, with the range. That goes for TO even if no picture falls on it.
+- A number of minutes may have as many digits as fit in a line, and means just what it says. So a huge minute is out of range, and a huge STEP gives one picture.
+- `colour` and `look color` stand for `color` in a look back too, and `replay colour` for `replay color`.
+- However old the mural, one look back takes under a second and a replay under ten, and others can paint meanwhile. Looking back, `time` and `history` work on a full disk.
