@@ -1,7 +1,7 @@
 // These tests run the real main on a simulated network, disk and clock.
 import tasks
 import server/scenarios {
-  checkpoint, move_clock, power_loss, send_sigterm, set_disk_fault, start, wait, write_bytes,
+  checkpoint, kill, move_clock, power_loss, send_sigterm, set_disk_fault, start, wait, write_bytes,
 }
 import ./model
 
@@ -491,5 +491,60 @@ test "setting the clock back loses two real minutes at most" (setbacks: Setbacks
 
     // The minute that it's set back in may be cut short, but none is ever undone.
     expect last_seen <= seen <= passed * speed / 1m + setbacks.size
+  })
+}
+
+// ## Counting minutes
+
+fn minute_told(visitor: Str) -> Int {
+  sentence = say(visitor, "time").cut('.').0
+  sentence.trim_prefix("It's minute ").to_int() else panic("that's not a time")
+}
+
+// Square 1 1 is fenced in, so it keeps its acid and loses just a unit of water a minute.
+fn paint_fenced_drop() {
+  for stroke in ["wax 2 1 1 2", "lemon 1 1"] { expect say("ann", stroke).starts_with("Put ") }
+}
+
+test "minute 0 begins with the first stroke, and the count goes on when the sheet is dry" {
+  with_server(() => {
+    move_clock(1h)
+    expect minute_told("ann") == 0
+    paint_fenced_drop()
+    move_clock(59s)
+    expect minute_told("ann") == 0
+    move_clock(1s)
+    expect minute_told("ann") == 1
+    for days in 1..=2 {
+      move_clock(24h)
+      expect minute_told("ann") == 1 + days * 1_440
+    }
+  })
+}
+
+test "a minute that was told on a dry sheet survives a crash and a clock set back" {
+  with_server(() => {
+    paint_fenced_drop()
+    move_clock(700m)
+    _ = say("ann", "look")
+    move_clock(300m)
+    expect minute_told("ann") == 1_000
+    if each(true, false) { kill() } else { power_loss() }
+    move_clock(-5h)
+    start([])
+    expect minute_told("bob") == 1_000
+    move_clock(1m)
+    expect minute_told("bob") == 1_001
+  })
+}
+
+test "a dry sheet that nobody looks at keeps count when the clock is set back" {
+  with_server(() => {
+    paint_fenced_drop()
+    move_clock(1_000m)
+    wait(30m, jumps: 30)
+    move_clock(-5h)
+    wait(30m, jumps: 30)
+    expect 1_058 <= minute_told("bob") <= 1_060
   })
 }

@@ -19,6 +19,9 @@ pub type State {
 
   // It's saved, so that a restart can't count time that has already passed at another speed.
   speed: Speed = 1,
+
+  // The number of the sheet's current minute.
+  pub readonly minute: Int = 0,
 }
 
 pub State is store.Tables
@@ -72,11 +75,14 @@ spec fn minutes_between(from: Moment, to: Moment, speed: Speed) -> Int {
   (to.micros() - from.micros()).floor_div(micros_in_a_minute(speed))
 }
 
-// The sheet as a visitor should find it at this time, if nobody has painted since it was saved.
-spec fn State.sheet_at(self, now: Moment) -> Sheet? {
-  began = @minute_began else return @sheet
-  @sheet.after(minutes_between(began, now, @speed))
+// The minute that a visitor should be told at this time.
+spec fn State.minute_due(self, now: Moment) -> Int {
+  began = @minute_began else return @minute
+  @minute + max(minutes_between(began, now, @speed), 0)
 }
+
+// The sheet as a visitor should find it at this time, if nobody has painted since it was saved.
+spec fn State.sheet_at(self, now: Moment) -> Sheet? { @sheet.after(@minute_due(now) - @minute) }
 
 // Whether `now` falls in the sheet's current minute.
 spec fn State.is_in_step(self, now: Moment) -> Bool {
@@ -92,17 +98,22 @@ fn State.minutes_behind(self, now: Moment) -> Int {
 // Whether the sheet can be shown as it was saved.
 fn State.is_current(self, now: Moment) -> Bool {
   claim if result { @sheet_at(now) == @sheet } by {
-    if @sheet.is_dry() and @minute_began is some(began) {
-      sheet.a_dry_sheet_stays(@sheet, minutes_between(began, now, @speed))
-    }
+    if @sheet.is_dry() { sheet.a_dry_sheet_stays(@sheet, @minute_due(now) - @minute) }
   }
 
   @sheet.is_dry() or @minutes_behind(now) == 0
 }
 
+// Ages the sheet and moves the count on together. Neither goes backward.
+fn State.pass_minutes(edit self, minutes: Int) {
+  if minutes <= 0 { return }
+  @sheet.pass_minutes(minutes)
+  @minute += minutes
+}
+
 // If the clock has been set back, the paper carries on from the new time without changing.
 fn State.catch_up(edit self, now: Moment) {
-  claim (old self).sheet_at(now) == @sheet
+  claim (old self).sheet_at(now) == @sheet and (old self).minute_due(now) == @minute
   claim if old @minute_began is none { @minute_began is none } else { @is_in_step(now) }
 
   // What's left over of a minute counts toward the next.
@@ -114,7 +125,7 @@ fn State.catch_up(edit self, now: Moment) {
 
   began = @minute_began else return
   minutes = @minutes_behind(now)
-  @sheet.pass_minutes(minutes)
+  @pass_minutes(minutes)
   @minute_began = began + minute_at(@speed) * minutes
 }
 
@@ -214,27 +225,33 @@ pub fn paint(tool: Tool, spots: [Spot]) -> List<Outcome> {
   })
 }
 
-// Returns the sheet as it is now. Any minutes that this has to work out are saved, so that the next
-// visitor needn't repeat them.
+// Returns the mural as it is now. Any minutes that this has to work out are saved first, even on a
+// dry sheet, so that a clock set back can't take away a minute that a visitor was told.
+pub fn current() -> Frozen<State> {
+  // This is read before the change, so that no stroke that's saved after it has an earlier time.
+  now = Clock.now()
+  if database.state().minutes_behind(now) != 0 {
+    database.change(rules.no_caller(), (state, tx) => state.catch_up(tx.now)) catch e {
+      // Nothing is lost, since the same minutes can be worked out again.
+      Log.line("can't save the passing of time: {e}")
+      return Frozen.of(database.state().caught_up(now))
+    }
+  }
+
+  database.state()
+}
+
+// Returns the sheet as it is now. This tells no minute, so a dry sheet needn't wait for a save.
 pub fn current_sheet() -> Sheet {
   saved = database.state()
-  if saved.is_current(Clock.now()) { return saved.sheet }
-
-  database.change(rules.no_caller(), (state, tx) => {
-    state.catch_up(tx.now)
-    state.sheet
-  }) catch e {
-    // Nothing is lost, since the same minutes can be worked out again.
-    Log.line("can't save the passing of time: {e}")
-    database.state().caught_up(Clock.now()).sheet
-  }
+  if saved.is_current(Clock.now()) { saved.sheet } else { current().sheet }
 }
 
 // Looks at the sheet until it's canceled. If the clock is set back, there's no telling how long it
 // has been since the last look, so this keeps that time short.
 pub fn keep_time() {
   loop {
-    _ = current_sheet()
+    _ = current()
     if tasks.sleep(1m) is not :woke { return }
   }
 }

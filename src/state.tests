@@ -22,6 +22,7 @@ test "the paper ages the same however often it's looked at" (gaps: [Seconds; 4],
 
   unwatched.catch_up(now)
   expect watched.sheet == unwatched.sheet
+  expect watched.minute == unwatched.minute
   expect watched.minute_began == unwatched.minute_began
 }
 
@@ -58,6 +59,7 @@ test "the mural agrees with a plain one, square by square" (steps: Steps, speed:
       :look => state.catch_up(now)
     }
 
+    expect state.minute == minutes
     for spot in grid.rectangle(Spot { x: 1, y: 1 }, Spot { x: 36, y: 20 }) {
       Square { is_waxed, water, acid, alkali, buffer, .. } = state.sheet.at(spot)
       expect model.Cell { is_waxed, water, acid, alkali, buffer } == plain.at(spot.x, spot.y)

@@ -69,6 +69,7 @@ fn answer(request: protocol.Request) -> Text {
     :paint(tool, spots) => paint(tool, spots)
     :look(style) => view.draw(state.current_sheet(), style)
     :probe(spot) => report.of_square(spot, state.current_sheet().at(spot))
+    :time => "It's minute {state.current().minute}."
     :help => protocol.help
     :quit => "Goodbye."
   }
