@@ -548,3 +548,52 @@ test "a dry sheet that nobody looks at keeps count when the clock is set back" {
     expect 1_058 <= minute_told("bob") <= 1_060
   })
 }
+
+// ## The record of strokes
+
+test "a new sheet has no history, and a stroke that isn't saved gives it none" {
+  with_server(() => {
+    move_clock(1h)
+    set_disk_fault(:full)
+    expect say("ann", "lemon 1 1").starts_with("Sorry:")
+    move_clock(1h)
+    expect say("ann", "time") == "It's minute 0. You can look back to minute 0."
+    expect say("ann", "history") == "No strokes are on record."
+  })
+}
+
+// Paints on square 1 1 in minutes 0, 10 and 20, and waits until minute 30.
+fn paint_for_half_an_hour() {
+  paint_fenced_drop()
+  move_clock(10m)
+  for _ in 0..2 { _ = say("ann", "soda 1 1") }
+  move_clock(10m)
+  _ = say("ann", "wax 1 1")
+  move_clock(10m)
+}
+
+// These strokes change nothing. They're sent together, so that they all fit in one minute.
+fn scrape_bare_paper(count: Int) {
+  lines = "scrape 9 9\n".repeat(count)
+  replies = scenarios.write_bytes_until("ann", lines, 10s, so_far => {
+    so_far.bytes().utf8_lossy().count("\n\n") == count
+  })
+
+  expect replies.bytes().utf8_lossy().count("Scraped the wax off 0 squares.") == count
+}
+
+test "only the latest 1,000 strokes are on record, even if they changed nothing" {
+  with_server(() => {
+    paint_for_half_an_hour()
+    expect say("bob", "history").lines()
+      == ["Minute 0: 2 strokes.", "Minute 10: 2 strokes.", "Minute 20: 1 stroke."]
+
+    scrape_bare_paper(996)
+    expect say("bob", "time") == "It's minute 30. You can look back to minute 0."
+    scrape_bare_paper(1)
+    expect say("bob", "time") == "It's minute 30. You can look back to minute 10."
+    scrape_bare_paper(1)
+    expect say("bob", "history").lines()
+      == ["Minute 10: 1 stroke.", "Minute 20: 1 stroke.", "Minute 30: 998 strokes."]
+  })
+}

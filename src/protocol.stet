@@ -3,7 +3,14 @@ import ./grid { Column, height, Row, Spot, width }
 import ./square { Liquid, Tool }
 import ./view
 
-pub type Request = paint(Tool, List<Spot>) | look(view.Style) | probe(Spot) | time | help | quit
+pub type Request =
+  | paint(Tool, List<Spot>)
+  | look(view.Style)
+  | probe(Spot)
+  | time
+  | history
+  | help
+  | quit
 
 // Why a line isn't a request.
 pub type Mistake = unknown_command | bad_stroke | bad_probe | off_the_sheet
@@ -24,7 +31,8 @@ pub const help: Str = """
   look                show the sheet in letters
   color               show it in color, if your terminal can
   probe X Y           explain a square's chemistry
-  time                tell which of the paper's minutes it is
+  time                tell which minute it is, and how far back you can look
+  history             list the latest minutes that had strokes
   help                show this
   quit                leave
   The tools are:
@@ -49,6 +57,7 @@ pub fn parse(line: [u8]) -> Request {
     ["probe", x, y] => :probe(parse_spot(x, y))
     ["probe", ..] => fail Mistake.bad_probe
     ["time"] => :time
+    ["history"] => :history
     ["help"] => :help
     ["quit"] => :quit
     [name, ..] if tool_named(name) is some(tool) => :paint(tool, parse_stroke(words[1..]))

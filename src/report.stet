@@ -27,6 +27,17 @@ pub fn of_stroke(tool: Tool, outcomes: [Outcome]) -> Text {
 
 fn squares(count: Int) -> Text { count.with_noun("square", "squares") }
 
+const max_history_lines = 20
+
+// This is given just the minute of each stroke, so it can't give away a tool or a square.
+pub fn of_history(strokes: [Int]) -> Text {
+  if strokes.is_empty() { return "No strokes are on record." }
+  runs = strokes.chunks_by(minute => minute)
+  runs.last_items(max_history_lines)
+    .map(run => "Minute {run[0]}: {run.size.with_noun("stroke")}.")
+    .join("\n")
+}
+
 // Explains a square: its color, what it holds, what has reacted there, and what a drop would do.
 pub fn of_square(spot: Spot, square: Square) -> Text {
   var lines: List<Text> = [

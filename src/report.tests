@@ -42,3 +42,9 @@ test "a saturated square" {
     "A drop of soda would leave it red.",
   ]
 }
+
+test "history lists the latest 20 minutes that had strokes, oldest first" {
+  strokes = List.filled_by(42, i => 1_000 + i / 2)
+  expect of_history(strokes) == List.filled_by(20, i => "Minute {1_001 + i}: 2 strokes.").join("\n")
+  expect of_history(List.filled(1_000, 1_000)) == "Minute 1000: 1,000 strokes."
+}

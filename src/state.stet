@@ -5,6 +5,7 @@ import server/rules
 import server/saved_state
 import server/store
 import ./grid { Spot }
+import ./past { Past }
 import ./sheet { Sheet }
 import ./square { Liquid, Outcome, Tool, Units }
 
@@ -22,6 +23,8 @@ pub type State {
 
   // The number of the sheet's current minute.
   pub readonly minute: Int = 0,
+
+  pub readonly past: Past = Past(),
 }
 
 pub State is store.Tables
@@ -147,6 +150,7 @@ fn State.paint(edit self, now: Moment, tool: Tool, spots: [Spot]) -> List<Outcom
 
   if @minute_began is none { @minute_began = now }
   @catch_up(now)
+  @past.add_stroke(@minute)
   @sheet.paint(tool, spots)
 }
 

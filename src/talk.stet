@@ -69,7 +69,11 @@ fn answer(request: protocol.Request) -> Text {
     :paint(tool, spots) => paint(tool, spots)
     :look(style) => view.draw(state.current_sheet(), style)
     :probe(spot) => report.of_square(spot, state.current_sheet().at(spot))
-    :time => "It's minute {state.current().minute}."
+    :time => {
+      mural = state.current()
+      "It's minute {mural.minute}. You can look back to minute {mural.past.earliest}."
+    }
+    :history => report.of_history(state.database.state().past.strokes)
     :help => protocol.help
     :quit => "Goodbye."
   }
