@@ -43,11 +43,18 @@ fn Cell.letter(self) -> Str {
 pub type Mural {
   rows: List<List<Cell>> = List.filled(20, List.filled(36, Cell {})),
   has_been_painted: Bool = false,
+  album: List<List<List<Cell>>> = [],  // The rows at the end of every minute that's over.
 }
 
 pub fn Mural.new() -> Mural { Mural {} }
 
 pub fn Mural.at(self, x: Int, y: Int) -> Cell { @rows[y - 1][x - 1] }
+
+pub fn Mural.minute(self) -> Int { @album.size }
+
+pub fn Mural.as_of(self, minute: Int) -> Mural {
+  Mural { rows: if minute == @minute() { @rows } else { @album[minute] } }
+}
 
 // The row as `look` shows it, without its number.
 pub fn Mural.letters(self, y: Int) -> Text {
@@ -71,6 +78,7 @@ pub fn Mural.wait(edit self, minutes: Int) {
   if not @has_been_painted { return }
   for _ in 0..minutes {
     before = copy @rows
+    @album.push(before)
     for y in 0..20 {
       for x in 0..36 {
         if x < 35 {

@@ -1,5 +1,8 @@
-// What the mural remembers of its past.
+// What the mural remembers of its past. A sheet is kept for minute 0 and for each minute that had
+// strokes. Any other minute's is worked out from the last one before it, which is quick however
+// long ago that was, since a sheet stops changing once it's dry.
 import server/store
+import ./sheet { Sheet }
 
 const max_strokes = 1_000
 
@@ -9,6 +12,9 @@ pub type Past {
 
   // The minutes before this one are forgotten.
   pub readonly earliest: Int = 0,
+
+  // Each is the sheet at the end of its minute, so the current minute has none yet.
+  sheets: store.Table<Int, Sheet> = store.Table(),
 }
 
 pub Past is store.Tables
@@ -20,4 +26,20 @@ pub fn Past.add_stroke(edit self, minute: Int) {
   if @strokes.size <= max_strokes { return }
   _ = @strokes.remove(0)
   @earliest = @strokes[0]
+  _ = @sheets.remove_range(:before(@earliest))
+}
+
+// The latest minute, up to this one, whose sheet is kept once it's over.
+fn Past.last_kept(self, minute: Int) -> Int { @strokes.last_where(it => it <= minute) else 0 }
+
+pub fn Past.end_minute(edit self, minute: Int, sheet: Sheet) {
+  if @last_kept(minute) == minute { @sheets.put(minute, sheet) }
+}
+
+// The sheet at the end of a minute that's over, and isn't forgotten.
+pub fn Past.recall(self, minute: Int) -> Sheet {
+  start = @last_kept(minute)
+  var sheet = @sheets.get(start) else panic("that minute isn't on record")
+  sheet.pass_minutes(minute - start)
+  sheet
 }

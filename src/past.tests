@@ -5,3 +5,18 @@ test "the past reaches back to minute 0 until there are more than 1,000 strokes"
   past.add_stroke(2_000)
   expect past.earliest == 10 and past.strokes.size == 1_000
 }
+
+test "a sheet is kept just as long as its minute is remembered" {
+  (first, strokes_a_minute) = (each(0, 9), each(1, 3))
+  var past = Past()
+  for minute in 0..1_100 {
+    if minute >= first {
+      for _ in 0..strokes_a_minute { past.add_stroke(minute) }
+    }
+
+    past.end_minute(minute, Sheet())
+  }
+
+  expect past.earliest == 1_100 - 1_000.ceil_div(strokes_a_minute)
+  expect past.sheets.all().keys() == List.filled_by(1_100 - past.earliest, i => past.earliest + i)
+}

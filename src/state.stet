@@ -110,6 +110,7 @@ fn State.is_current(self, now: Moment) -> Bool {
 // Ages the sheet and moves the count on together. Neither goes backward.
 fn State.pass_minutes(edit self, minutes: Int) {
   if minutes <= 0 { return }
+  @past.end_minute(@minute, @sheet)
   @sheet.pass_minutes(minutes)
   @minute += minutes
 }
@@ -185,6 +186,15 @@ fn State.caught_up(self, now: Moment) -> State {
   var state = copy self
   state.catch_up(now)
   state
+}
+
+pub fn State.remembers(self, minute: Int) -> Bool { @past.earliest <= minute <= @minute }
+
+// The sheet at the end of a minute, or as it is so far in the current one.
+pub fn State.recall(self, minute: Int) -> Sheet {
+  require @remembers(minute)
+
+  if minute == @minute { @sheet } else { @past.recall(minute) }
 }
 
 // **Looking.** A look leaves no trace in what any later visit finds, and so no number of looks

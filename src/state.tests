@@ -37,6 +37,13 @@ type Tenths = Int where 0 <= it <= 150  // Tenths of the paper's minute.
 type Step = stroke(model.ToolName, model.Patch, model.Drops) | pause(Tenths) | look
 type Steps = List<Step> where it.size <= 10
 
+fn expect_same_squares(real: Sheet, plain: model.Mural) {
+  for spot in grid.rectangle(Spot { x: 1, y: 1 }, Spot { x: 36, y: 20 }) {
+    Square { is_waxed, water, acid, alkali, buffer, .. } = real.at(spot)
+    expect model.Cell { is_waxed, water, acid, alkali, buffer } == plain.at(spot.x, spot.y)
+  }
+}
+
 test "the mural agrees with a plain one, square by square" (steps: Steps, speed: Speed) {
   var state = State { speed }, plain = model.Mural(), now = Moment.from_seconds(1_800_000_000)
   var first_stroke: Moment? = none, minutes = 0
@@ -60,9 +67,10 @@ test "the mural agrees with a plain one, square by square" (steps: Steps, speed:
     }
 
     expect state.minute == minutes
-    for spot in grid.rectangle(Spot { x: 1, y: 1 }, Spot { x: 36, y: 20 }) {
-      Square { is_waxed, water, acid, alkali, buffer, .. } = state.sheet.at(spot)
-      expect model.Cell { is_waxed, water, acid, alkali, buffer } == plain.at(spot.x, spot.y)
-    }
+    expect_same_squares(state.sheet, plain)
+  }
+
+  for minute in 0..=minutes {
+    expect_same_squares(state.recall(minute), plain.as_of(minute))
   }
 }
