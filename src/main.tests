@@ -532,7 +532,11 @@ test "a minute that was told on a dry sheet survives a crash and a clock set bac
     if each(true, false) { kill() } else { power_loss() }
     move_clock(-5h)
     start([])
-    expect minute_told("bob") == 1_000
+    expect say("bob", "time") == "It's minute 1000. You can look back to minute 0."
+    _ = say("bob", "soda 1 1")
+    expect say("bob", "history") == "Minute 0: 2 strokes.\nMinute 1000: 1 stroke."
+    expect say("bob", "probe 1 1 at 999").contains("is pink, and dry")
+    expect say("bob", "probe 1 1 at 1000").contains("is purple, and wet with 100 units")
     move_clock(1m)
     expect minute_told("bob") == 1_001
   })
@@ -592,8 +596,95 @@ test "only the latest 1,000 strokes are on record, even if they changed nothing"
     expect say("bob", "time") == "It's minute 30. You can look back to minute 0."
     scrape_bare_paper(1)
     expect say("bob", "time") == "It's minute 30. You can look back to minute 10."
+    expect say("bob", "look at 9") == "Sorry: you can look at minutes 10 to 30."
     scrape_bare_paper(1)
+    expect say("bob", "probe 1 1 at 10").contains("is green, and wet with 350 units")
     expect say("bob", "history").lines()
       == ["Minute 10: 1 stroke.", "Minute 20: 1 stroke.", "Minute 30: 998 strokes."]
+  })
+}
+
+// ## Looking back
+
+test "a new sheet has just minute 0 to look at" {
+  with_server(() => {
+    move_clock(1h)
+    expect say("ann", "look at 0") == "Minute 0:\n{say("ann", "look")}"
+    for line in [
+      "look at 1",
+      "look back 1",
+      "look at {"9".repeat(23)}",
+      "color back {"9".repeat(1_000)}",
+    ] {
+      expect say("ann", line) == "Sorry: you can look at minutes 0 to 0."
+    }
+
+    expect say("ann", "look at {"9".repeat(5_000)}") == "Sorry: a line can have at most 1024 bytes."
+    expect say("ann", "color back 0") == "Minute 0:\n{say("ann", "color")}"
+  })
+}
+
+test "a probe finds a square as it was at the end of a minute, even on a full disk" {
+  with_server(() => {
+    paint_for_half_an_hour()
+    if each(false, true) { set_disk_fault(:full) }
+    for line in ["probe 1 1 at 9", "PROBE 1 1 BACK 21"] {
+      expect say(line, line).lines() == [
+        "Minute 9:",
+        "Square 1 1 is pink, and wet with 151 units of water.",
+        "It holds 10,000 units of free acid.",
+        "A drop of lemon would turn it red.",
+        "A drop of soda would turn it purple.",
+      ]
+    }
+
+    expect say("bob", "probe 1 1 at 0").contains("is pink, and wet with 160 units")
+    expect say("bob", "probe 1 1 at 10").contains("is green, and wet with 350 units")
+    expect say("bob", "probe 1 1 at 10").contains("canceled here, 10,000 units of each")
+    expect say("bob", "probe 1 1 at 19").contains("wet with 341 units")
+    expect say("bob", "probe 1 1 at 20").contains("sealed under wax with 340 units")
+    expect say("bob", "probe 1 1 at 30") == "Minute 30:\n{say("bob", "probe 1 1")}"
+    expect say("bob", "time") == "It's minute 30. You can look back to minute 0."
+    expect say("bob", "history").ends_with("Minute 20: 1 stroke.")
+  })
+}
+
+const greeting_strokes: List<Text> = [
+  "buffer 7 8 7 12",
+  "buffer 7 10 12 10",
+  "buffer 12 8 12 12",
+  "buffer 17 8 17 12",
+  "water fill 1 1 36 20",
+  "lemon fill 1 4 22 6",
+  "lemon fill 1 14 22 16",
+]
+
+const greeting: List<Text> = [
+  " 7  P P P P P P P P P P P P P P P P P P P P P P P m m m . . . . . . . . . .",
+  " 8  P P P P P P . P P P P . P P P P . P P P P P m m m . . . . . . . . . . .",
+  " 9  P P P P P m . m m m m . m m m m . m P P P m m m m . . . . . . . . . . .",
+  "10  P P P P P m . . . . . . m m m m . m m P m m m m m . . . . . . . . . . .",
+  "11  P P P P P m . m m m m . m m m m . m P P P m m m m . . . . . . . . . . .",
+  "12  P P P P P P . P P P P . P P P P . P P P P P m m m . . . . . . . . . . .",
+  "13  P P P P P P P P P P P P P P P P P P P P P P P m m m . . . . . . . . . .",
+]
+
+test "README.md's greeting can be caught next morning, though the server was off all night" {
+  with_server(() => {
+    for stroke in greeting_strokes { _ = say("ann", stroke) }
+    kill()
+    move_clock(10h)
+    start_at_speed(60)
+    expect say("bob", "time") == "It's minute 600. You can look back to minute 0."
+
+    looks = ["look at 120", "probe 7 8 at 120", "probe 7 8 at 180"]
+    seen = looks.map(line => say("bob", line))
+    expect seen[0].lines()[8..15].join("\n") == greeting.join("\n")
+    expect seen[1].contains("purple, and wet with 295 units") and seen[1].contains("absorb 2,043")
+    expect seen[2].contains("pink, and wet with 235 units")
+    expect seen[2].contains("1,299 units of free acid")
+
+    expect say("bob", "soda fill 1 1 36 20") == "Put soda on 720 squares."
+    expect looks.map(line => say("bob", line)) == seen
   })
 }

@@ -1,19 +1,23 @@
 // Parses a visitor's line into a request.
+import big { Integer }
 import ./grid { Column, height, Row, Spot, width }
 import ./square { Liquid, Tool }
 import ./view
+import ./when { When }
+
+pub type Sight = picture(view.Style) | probe(Spot)
 
 pub type Request =
   | paint(Tool, List<Spot>)
-  | look(view.Style)
-  | probe(Spot)
+  | look(Sight)
+  | look_back(Sight, When)
   | time
   | history
   | help
   | quit
 
 // Why a line isn't a request.
-pub type Mistake = unknown_command | bad_stroke | bad_probe | off_the_sheet
+pub type Mistake = unknown_command | bad_stroke | bad_probe | off_the_sheet | bad_minute
 
 pub fn Mistake.advice(self) -> Text {
   match self {
@@ -21,6 +25,7 @@ pub fn Mistake.advice(self) -> Text {
     :bad_stroke => "say where, as in: lemon 5 3, or lemon 5 3 12 3, or lemon fill 5 3 12 8"
     :bad_probe => "say which square, as in: probe 5 3"
     :off_the_sheet => "a square is a column from 1 to {width}, and then a row from 1 to {height}."
+    :bad_minute => "say when in plain digits, as in: look at 120, or probe 5 3 back 10"
   }
 }
 
@@ -31,6 +36,10 @@ pub const help: Str = """
   look                show the sheet in letters
   color               show it in color, if your terminal can
   probe X Y           explain a square's chemistry
+  look at M           show the sheet as it was at the end of minute M
+  color at M          the same, in color
+  probe X Y at M      explain a square as it was then
+  ... back N          in place of at M, for N minutes ago
   time                tell which minute it is, and how far back you can look
   history             list the latest minutes that had strokes
   help                show this
@@ -52,9 +61,12 @@ pub fn parse(line: [u8]) -> Request {
   text = line.utf8_lossy().lower_ascii()
   words = text.words().list()
   match words[..] {
-    ["look"] => :look(:letters)
-    ["color" | "colour"] | ["look", "color" | "colour"] => :look(:color)
-    ["probe", x, y] => :probe(parse_spot(x, y))
+    ["look", "color" | "colour", ..] => parse_look(:picture(:color), words[2..])
+    ["color" | "colour", ..] => parse_look(:picture(:color), words[1..])
+    ["look", ..] => parse_look(:picture(:letters), words[1..])
+    ["probe", x, y] | ["probe", x, y, "at" | "back", ..] => {
+      parse_look(:probe(parse_spot(x, y)), words[3..])
+    }
     ["probe", ..] => fail Mistake.bad_probe
     ["time"] => :time
     ["history"] => :history
@@ -63,6 +75,20 @@ pub fn parse(line: [u8]) -> Request {
     [name, ..] if tool_named(name) is some(tool) => :paint(tool, parse_stroke(words[1..]))
     else => fail Mistake.unknown_command
   }
+}
+
+fn parse_look(sight: Sight, words: [Str]) -> Request {
+  match words {
+    [] => :look(sight)
+    ["at", word] if number_in(word) is some(minute) => :look_back(sight, :at(minute))
+    ["back", word] if number_in(word) is some(count) => :look_back(sight, :back(count))
+    ["at" | "back", ..] => fail Mistake.bad_minute
+    else => fail Mistake.unknown_command
+  }
+}
+
+fn number_in(word: Str) -> Integer? {
+  if word.bytes.all(byte => byte.is_digit()) { Integer.parse_decimal(word) } else { none }
 }
 
 fn tool_named(name: Str) -> Tool? {

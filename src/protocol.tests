@@ -17,6 +17,25 @@ test "a stroke with any corner off the sheet is refused whole" {
   expect parse("{each("soda", "soda 1 1", "soda fill 1 1")} {corner}") fails :off_the_sheet
 }
 
+test "each way to look can look back" {
+  command = each("look", "color", "colour", "look color", "look colour", "probe 5 3")
+  :look(sight) = parse(command) else panic("not a look")
+  expect parse("{command} at 007") == :look_back(sight, :at(Integer.from_int(7)))
+  expect parse("{command} back 0") == :look_back(sight, :back(Integer.from_int(0)))
+}
+
+test "a minute is one number in plain digits" {
+  number = each("", "-1", "-0", "+1", "1,000", "1_000", "1.0", "1e3", "0x1", "٣", "noon", "1 2")
+  expect parse(
+    "{each("look", "color", "probe 1 1")} {each("at", "back")} {number}"
+  ) fails :bad_minute
+}
+
+test "a look can't be followed by anything else" {
+  expect parse(each("look 5", "color in 5", "look color 5")) fails :unknown_command
+  expect parse(each("probe 1 1 5", "probe 1 at 5")) fails :bad_probe
+}
+
 test "no bytes crash the parser" (line: List<u8>) {
-  _ = parse(concat([each("", "lemon ", "lemon fill "), line])) catch _ { return }
+  _ = parse(concat([each("", "lemon ", "lemon fill ", "look at "), line])) catch _ { return }
 }

@@ -1,12 +1,15 @@
 // Handles one visitor's connection.
+import cores
 import net
 import server/listener
 import ./grid { height, Spot, width }
-import ./protocol
+import ./protocol { Sight }
 import ./report
+import ./sheet { Sheet }
 import ./square { Tool }
 import ./state
 import ./view
+import ./when { When }
 
 const max_line_size = 1_024
 
@@ -67,8 +70,8 @@ fn answer(request: protocol.Request) -> Text {
 
   match request {
     :paint(tool, spots) => paint(tool, spots)
-    :look(style) => view.draw(state.current_sheet(), style)
-    :probe(spot) => report.of_square(spot, state.current_sheet().at(spot))
+    :look(sight) => show(sight, state.current_sheet())
+    :look_back(sight, asked) => look_back(sight, asked)
     :time => {
       mural = state.current()
       "It's minute {mural.minute}. You can look back to minute {mural.past.earliest}."
@@ -77,6 +80,31 @@ fn answer(request: protocol.Request) -> Text {
     :help => protocol.help
     :quit => "Goodbye."
   }
+}
+
+fn show(sight: Sight, sheet: Sheet) -> Text {
+  match sight {
+    :picture(style) => view.draw(sheet, style)
+    :probe(spot) => report.of_square(spot, sheet.at(spot))
+  }
+}
+
+fn look_back(sight: Sight, asked: When) -> Text {
+  // The whole reply comes from this one state, so a stroke can't make it forget a minute midway.
+  mural = state.current()
+  minutes = asked.minutes(mural.past.earliest, mural.minute)
+    else return "Sorry: you can look at minutes {mural.past.earliest} to {mural.minute}."
+
+  var parts = List<Text>()
+  for minute in minutes {
+    // This may work out ten hours of bleeding, and others shouldn't have to wait for that.
+    shown = cores.compute(() => show(sight, mural.recall(minute)))
+      else return "Sorry: the server is too busy to look back, or is closing."
+
+    parts.push("Minute {minute}:\n{shown}")
+  }
+
+  parts.join("\n")
 }
 
 fn paint(tool: Tool, spots: [Spot]) -> Text {
