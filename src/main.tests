@@ -688,3 +688,44 @@ test "README.md's greeting can be caught next morning, though the server was off
     expect looks.map(line => say("bob", line)) == seen
   })
 }
+
+test "a replay is one look back after another, in one reply" {
+  with_server(() => {
+    paint_for_half_an_hour()
+    if each(false, true) { set_disk_fault(:full) }
+    pictures = [0, 10, 20].map(minute => say("bob", "look at {minute}"))
+    expect pictures.map(picture => "{picture.lines()[2][3..5]}") == [" P", " G", "#G"]
+    expect say("bob", "replay 0 25 10") == pictures.join("\n")
+    expect say("bob", "replay 7 7 1") == say("bob", "look at 7")
+    expect say("bob", "replay color 7 7 1") == say("bob", "color at 7")
+
+    longest = say("bob", "replay 0 23 1")
+    expect longest.count("Minute ") == 24 and not longest.contains("\n\n")
+  })
+}
+
+test "a refused replay shows no picture, and advice comes before the range" {
+  with_server(() => {
+    paint_for_half_an_hour()
+    expect say("bob", "replay 0 31 10") == "Sorry: you can look at minutes 0 to 30."
+    replays = ["0 24 1", "0 99 1", "0 20 0", "0 99 0", "20 10 1", "99 98 1", "99"]
+    for line in replays.map(numbers => "replay {numbers}") + ["look at -1", "look at"] {
+      reply = say("bob", line)
+      expect reply.starts_with("Sorry: ") and reply.lines().size == 1
+      expect not reply.contains("you can look at")
+    }
+  })
+}
+
+test "help lists the ways to look back, and fits a terminal's width" {
+  with_server(() => {
+    help = say("ann", "help")
+    for command in [
+      "look at", "color at", "probe X Y at", "back N", "replay color", "time", "history",
+    ] {
+      expect help.contains(command)
+    }
+
+    expect help.lines().all(line => line.size < 80)
+  })
+}

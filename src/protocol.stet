@@ -17,7 +17,16 @@ pub type Request =
   | quit
 
 // Why a line isn't a request.
-pub type Mistake = unknown_command | bad_stroke | bad_probe | off_the_sheet | bad_minute
+pub type Mistake =
+  | unknown_command
+  | bad_stroke
+  | bad_probe
+  | off_the_sheet
+  | bad_minute
+  | bad_replay
+  | no_step
+  | backward_replay
+  | too_many_pictures
 
 pub fn Mistake.advice(self) -> Text {
   match self {
@@ -26,6 +35,10 @@ pub fn Mistake.advice(self) -> Text {
     :bad_probe => "say which square, as in: probe 5 3"
     :off_the_sheet => "a square is a column from 1 to {width}, and then a row from 1 to {height}."
     :bad_minute => "say when in plain digits, as in: look at 120, or probe 5 3 back 10"
+    :bad_replay => "give FROM, TO and STEP in plain digits, as in: replay 0 120 30"
+    :no_step => "STEP has to be at least 1, as in: replay 0 120 30"
+    :backward_replay => "FROM can't be after TO. Put the earlier first, as in: replay 0 120 30"
+    :too_many_pictures => "a replay shows at most {when.max_pictures} pictures. Try a longer STEP."
   }
 }
 
@@ -40,6 +53,8 @@ pub const help: Str = """
   color at M          the same, in color
   probe X Y at M      explain a square as it was then
   ... back N          in place of at M, for N minutes ago
+  replay FROM TO STEP show every STEP minutes from minute FROM to TO
+  replay color ...    the same, in color
   time                tell which minute it is, and how far back you can look
   history             list the latest minutes that had strokes
   help                show this
@@ -68,6 +83,8 @@ pub fn parse(line: [u8]) -> Request {
       parse_look(:probe(parse_spot(x, y)), words[3..])
     }
     ["probe", ..] => fail Mistake.bad_probe
+    ["replay", "color" | "colour", ..] => :look_back(:picture(:color), parse_replay(words[2..]))
+    ["replay", ..] => :look_back(:picture(:letters), parse_replay(words[1..]))
     ["time"] => :time
     ["history"] => :history
     ["help"] => :help
@@ -85,6 +102,14 @@ fn parse_look(sight: Sight, words: [Str]) -> Request {
     ["at" | "back", ..] => fail Mistake.bad_minute
     else => fail Mistake.unknown_command
   }
+}
+
+fn parse_replay(words: [Str]) -> When {
+  [some(from), some(to), some(step)] =
+    words.map(word => number_in(word)) else fail Mistake.bad_replay
+  if step.is_zero() { fail Mistake.no_step }
+  if from.compare(to) > 0 { fail Mistake.backward_replay }
+  when.replay(from, to, step) else fail Mistake.too_many_pictures
 }
 
 fn number_in(word: Str) -> Integer? {

@@ -36,6 +36,35 @@ test "a look can't be followed by anything else" {
   expect parse(each("probe 1 1 5", "probe 1 at 5")) fails :bad_probe
 }
 
+test "a replay's numbers have to make sense, however long they are" {
+  huge = "9".repeat(30)
+  numbers = each("", "0", "0 9", "0 9 1 1", "-1 9 1", "0 x 1", "0 9 +1")
+  expect parse("{each("replay", "replay color")} {numbers}") fails :bad_replay
+  expect parse(each("replay 0 20 0", "replay 0 {huge} 000")) fails :no_step
+  expect parse(each("replay 20 10 1", "replay {huge}1 {huge}0 1")) fails :backward_replay
+  expect parse(
+    each("replay 0 24 1", "replay 5 245 10", "replay 0 {huge} 1")
+  ) fails :too_many_pictures
+}
+
+// The minutes that a line shows, if the mural remembers minutes 10 to 300.
+fn minutes_shown(line: Str) -> List<Int>? {
+  :look_back(_, asked) = parse(line) else panic("not a look back")
+  asked.minutes(10, 300)
+}
+
+test "a replay steps from FROM without passing TO, and both have to be in range" {
+  huge = "9".repeat(30)
+  expect minutes_shown("replay 10 35 10") == [10, 20, 30]
+  expect minutes_shown("replay colour 10 300 290") == [10, 300]
+  expect minutes_shown("replay 10 249 10")?.size == 24
+  expect minutes_shown("replay 10 300 {huge}") == [10]
+  numbers = each("9 20 1", "10 301 100", "10 {huge} {huge}0", "{huge}0 {huge}1 1")
+  expect minutes_shown("replay {numbers}") is none
+}
+
 test "no bytes crash the parser" (line: List<u8>) {
-  _ = parse(concat([each("", "lemon ", "lemon fill ", "look at "), line])) catch _ { return }
+  _ = parse(concat([each("", "lemon ", "lemon fill ", "look at ", "replay 1 2 "), line])) catch _ {
+    return
+  }
 }

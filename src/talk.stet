@@ -13,6 +13,9 @@ import ./when { When }
 
 const max_line_size = 1_024
 
+// The longest replay in color is some 400 KB, and is copied twice on its way out.
+const replay_memory = 1_200_000
+
 pub const options: listener.Options = listener.Options {
   idle_timeout: 6h,  // Visitors watch paint dry here.
   request_read_timeout: 5m,
@@ -57,6 +60,7 @@ pub fn handle_connection(edit connection: listener.Connection) {
       continue
     }
 
+    if request is :look_back(_, :replay(_)) { connection.reserve_memory(replay_memory) }
     reply(edit connection, answer(request))
     if request is :quit { return }
   }

@@ -2,13 +2,37 @@
 // they're known to be in range.
 import big { Integer }
 
-pub type When = at(Integer) | back(Integer)
+pub const max_pictures = 24
+
+// `to` has to be in range too, even if no picture falls on it.
+pub data Replay { minutes: List<Integer>, to: Integer }
+
+pub type When = at(Integer) | back(Integer) | replay(Replay)
+
+// Returns none if that's too many pictures.
+pub fn replay(from: Integer, to: Integer, step: Integer) -> When? {
+  var minutes = List<Integer>(), next = copy from
+  while next.compare(to) <= 0 {
+    if minutes.size == max_pictures { return none }
+    minutes.push(next)
+    next = next.add(step)
+  }
+
+  :replay(Replay { minutes, to })
+}
 
 // Returns none if it names a minute that's out of range.
 pub fn When.minutes(self, earliest: Int, current: Int) -> List<Int>? {
   match self {
     :at(minute) => [try in_range(minute, earliest, current)]
     :back(count) => [try in_range(Integer.from_int(current).sub(count), earliest, current)]
+    :replay(span) => {
+      _ = try in_range(span.to, earliest, current)
+      var minutes = List<Int>()
+      for minute in span.minutes { minutes.push(try in_range(minute, earliest, current)) }
+
+      minutes
+    }
   }
 }
 
