@@ -29,6 +29,7 @@ None.
 - A waxed square keeps its color and its water, and drops slide off it.
 - A stroke puts one drop on each of its squares, even where it crosses itself. If any corner is off the sheet, nothing is painted.
 - If the clock is set back, the paper carries on from the new time. It may lose up to two real minutes of the time that the server was running, or gain up to one of its own, and a look can make a difference within that. If the clock is set forward, the paper ages by that much.
+- A minute that's told while nothing can be saved is saved by the next change that can be, even if the clock has been set back since. If the server stops before then, only the clock can bring that minute back.
 - A new `--speed` applies from when the server begins to listen. If it can't be saved, the server exits with 1. A mural that was saved without a speed has speed 1 until then.
 - A line that isn't a command gets advice, and the connection stays open, since people type here. One that begins as HTTP is closed. Commands may be in either case, and empty lines are ignored.
 - A line may have 1,024 bytes. A visitor who's silent for six hours is disconnected, and so is one whose client takes over five minutes to send a line. An unfinished line is never painted.

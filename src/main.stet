@@ -45,7 +45,7 @@ fn main() {
   system.private_file_modes()
   options = cli.read<Options>("mural")
   data: Path = options.data?.path() else "data"
-  with saved_state.Store = database.open_in(data) {
+  with saved_state.Store = database.open_in(data), state.Unsaved = state.HighestMinute {} {
     database.upkeep().run(() => serve(options.listen, options.speed))
   }
 }

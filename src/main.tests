@@ -729,3 +729,36 @@ test "help lists the ways to look back, and fits a terminal's width" {
     expect help.lines().all(line => line.size < 80)
   })
 }
+
+// ## The past never changes
+
+test "a clock set back on a full disk takes the count no further back than the last save" {
+  with_server(() => {
+    paint_for_half_an_hour()
+    saved = say("bob", "replay 0 30 5")
+    set_disk_fault(:full)
+    move_clock(1h)
+    expect minute_told("bob") == 90
+    move_clock(-5h)
+    expect minute_told("bob") == 30
+    expect say("bob", "replay 0 30 5") == saved
+  })
+}
+
+test "a minute that was told on a full disk stands if the clock is set back once there's room" {
+  with_server(() => {
+    paint_fenced_drop()
+    set_disk_fault(:full)
+    move_clock(1h)
+    seen = say("bob", "probe 1 1 back 1")
+    set_disk_fault(:ok)
+    move_clock(each(-30m, -1h, -5h))
+    if each(false, true) {
+      expect say("bob", "probe 1 1").contains("wet with 100 units")
+    }
+
+    if each(false, true) { expect say("ann", "soda 1 1") == "Put soda on 1 square." }
+    expect minute_told("bob") == 60
+    expect say("bob", "probe 1 1 at 59") == seen
+  })
+}

@@ -69,6 +69,15 @@ spec fn keeps_what_is_under_wax(before: Sheet, after: Sheet) -> Bool {
 
 pub const database = saved_state.Database<State>.new()
 
+// The highest minute that was shown while nothing could be saved. The next change that's saved goes
+// at least that far, in case the clock is set back before it.
+pub shared port Unsaved = HighestMinute { get, raise }
+
+pub data HighestMinute { minute: Int = 0 }
+
+fn HighestMinute.get(self) -> Int { @minute }
+fn HighestMinute.raise(edit self, minute: Int) { @minute = max(@minute, minute) }
+
 fn minute_at(speed: Speed) -> Duration { 1m / speed }
 
 spec fn micros_in_a_minute(speed: Speed) -> Int { 60_000_000 / speed }
@@ -78,14 +87,16 @@ spec fn minutes_between(from: Moment, to: Moment, speed: Speed) -> Int {
   (to.micros() - from.micros()).floor_div(micros_in_a_minute(speed))
 }
 
-// The minute that a visitor should be told at this time.
-spec fn State.minute_due(self, now: Moment) -> Int {
+// The minute that a visitor should be told at this time, if one has already seen minute `shown`.
+spec fn State.minute_due(self, now: Moment, shown: Int) -> Int {
   began = @minute_began else return @minute
-  @minute + max(minutes_between(began, now, @speed), 0)
+  max(@minute + max(minutes_between(began, now, @speed), 0), shown)
 }
 
 // The sheet as a visitor should find it at this time, if nobody has painted since it was saved.
-spec fn State.sheet_at(self, now: Moment) -> Sheet? { @sheet.after(@minute_due(now) - @minute) }
+spec fn State.sheet_at(self, now: Moment, shown: Int) -> Sheet? {
+  @sheet.after(@minute_due(now, shown) - @minute)
+}
 
 // Whether `now` falls in the sheet's current minute.
 spec fn State.is_in_step(self, now: Moment) -> Bool {
@@ -98,13 +109,21 @@ fn State.minutes_behind(self, now: Moment) -> Int {
   (now - began).micros().floor_div(minute_at(@speed).micros())
 }
 
+fn State.is_up_to_date(self, now: Moment, shown: Int) -> Bool {
+  claim if result { @minute_due(now, shown) == @minute }
+
+  @minutes_behind(now) == 0 and shown <= @minute
+}
+
 // Whether the sheet can be shown as it was saved.
-fn State.is_current(self, now: Moment) -> Bool {
-  claim if result { @sheet_at(now) == @sheet } by {
-    if @sheet.is_dry() { sheet.a_dry_sheet_stays(@sheet, @minute_due(now) - @minute) }
+fn State.is_current(self, now: Moment, shown: Int) -> Bool {
+  claim if result { @sheet_at(now, shown) == @sheet } by {
+    if @sheet.is_dry() {
+      sheet.a_dry_sheet_stays(@sheet, @minute_due(now, shown) - @minute)
+    }
   }
 
-  @sheet.is_dry() or @minutes_behind(now) == 0
+  @sheet.is_dry() or @is_up_to_date(now, shown)
 }
 
 // Ages the sheet and moves the count on together. Neither goes backward.
@@ -116,8 +135,8 @@ fn State.pass_minutes(edit self, minutes: Int) {
 }
 
 // If the clock has been set back, the paper carries on from the new time without changing.
-fn State.catch_up(edit self, now: Moment) {
-  claim (old self).sheet_at(now) == @sheet and (old self).minute_due(now) == @minute
+fn State.catch_up(edit self, now: Moment, shown: Int = 0) {
+  claim (old self).sheet_at(now, shown) == @sheet and (old self).minute_due(now, shown) == @minute
   claim if old @minute_began is none { @minute_began is none } else { @is_in_step(now) }
 
   // What's left over of a minute counts toward the next.
@@ -129,14 +148,14 @@ fn State.catch_up(edit self, now: Moment) {
 
   began = @minute_began else return
   minutes = @minutes_behind(now)
-  @pass_minutes(minutes)
+  @pass_minutes(max(minutes, shown - @minute))
   @minute_began = began + minute_at(@speed) * minutes
 }
 
-fn State.paint(edit self, now: Moment, tool: Tool, spots: [Spot]) -> List<Outcome> {
+fn State.paint(edit self, now: Moment, tool: Tool, spots: [Spot], shown: Int = 0) -> List<Outcome> {
   // A stroke lands on the sheet as it is now, and doesn't age by the time that passed before it.
   claim if grid.has_no_repeats(spots) {
-    (old self).sheet_at(now) is some(found)
+    (old self).sheet_at(now, shown) is some(found)
       and sheet.is_one_stroke(tool, spots, found, @sheet, result)
   }
 
@@ -150,7 +169,7 @@ fn State.paint(edit self, now: Moment, tool: Tool, spots: [Spot]) -> List<Outcom
   }
 
   if @minute_began is none { @minute_began = now }
-  @catch_up(now)
+  @catch_up(now, shown)
   @past.add_stroke(@minute)
   @sheet.paint(tool, spots)
 }
@@ -169,7 +188,7 @@ fn rescaled(part: Duration, from: Speed, to: Speed) -> Duration {
 
 fn State.set_speed(edit self, now: Moment, speed: Speed) {
   // **Speed.** The time until now counts at the old speed.
-  claim @speed == speed and (old self).sheet_at(now) == @sheet
+  claim @speed == speed and (old self).sheet_at(now, 0) == @sheet
   claim if old @minute_began is none { @minute_began is none } else { @is_in_step(now) }
 
   // A minute that was half over still is.
@@ -229,13 +248,14 @@ pub fn paint(tool: Tool, spots: [Spot]) -> List<Outcome> {
   claim saved_state.Database.change.calls.size <= 1
   claim if succeeds { saved_state.Database.change returned _ }
 
+  shown = Unsaved.get()
   database.change(rules.no_caller(), (state, tx) => {
     claim if grid.has_no_repeats(spots) {
-      (old state).sheet_at(tx.now) is some(found)
+      (old state).sheet_at(tx.now, shown) is some(found)
         and sheet.is_one_stroke(tool, spots, found, state.sheet, result)
     }
 
-    state.paint(tx.now, tool, spots)
+    state.paint(tx.now, tool, spots, shown)
   })
 }
 
@@ -244,11 +264,14 @@ pub fn paint(tool: Tool, spots: [Spot]) -> List<Outcome> {
 pub fn current() -> Frozen<State> {
   // This is read before the change, so that no stroke that's saved after it has an earlier time.
   now = Clock.now()
-  if database.state().minutes_behind(now) != 0 {
-    database.change(rules.no_caller(), (state, tx) => state.catch_up(tx.now)) catch e {
+  shown = Unsaved.get()
+  if not database.state().is_up_to_date(now, shown) {
+    database.change(rules.no_caller(), (state, tx) => state.catch_up(tx.now, shown)) catch e {
       // Nothing is lost, since the same minutes can be worked out again.
       Log.line("can't save the passing of time: {e}")
-      return Frozen.of(database.state().caught_up(now))
+      unsaved = database.state().caught_up(now)
+      Unsaved.raise(unsaved.minute)
+      return Frozen.of(unsaved)
     }
   }
 
@@ -258,7 +281,7 @@ pub fn current() -> Frozen<State> {
 // Returns the sheet as it is now. This tells no minute, so a dry sheet needn't wait for a save.
 pub fn current_sheet() -> Sheet {
   saved = database.state()
-  if saved.is_current(Clock.now()) { saved.sheet } else { current().sheet }
+  if saved.is_current(Clock.now(), Unsaved.get()) { saved.sheet } else { current().sheet }
 }
 
 // Looks at the sheet until it's canceled. If the clock is set back, there's no telling how long it
