@@ -762,3 +762,29 @@ test "a minute that was told on a full disk stands if the clock is set back once
     expect say("bob", "probe 1 1 at 59") == seen
   })
 }
+
+// ## A mural from before minutes were counted
+
+// That program wrote these files, here without their padding. It painted `wax 2 1 1 2` and
+// `lemon 1 1` at speed 1, in this second, and was stopped at once.
+const old_mural = embed "../test/old_mural/"
+const old_mural_painted = Moment.from_seconds(1_799_220_623)
+
+test "an old mural keeps its sheet, and its last saved minute is minute 0" {
+  scenarios.run(main, autostart: false, () => {
+    for (name, contents) in old_mural { scenarios.write_file("data/{name}", contents) }
+    move_clock(old_mural_painted + 9m + 1s - Moment.from_ms(checkpoint().at))
+    start_at_speed(each(1, 2))
+    expect say("ann", "time") == "It's minute 9. You can look back to minute 0."
+    expect say("ann", "history") == "No strokes are on record."
+    expect say("ann", "probe 1 1").contains("is pink, and wet with 151 units")
+
+    seen = say("ann", "probe 1 1 at 0")
+    expect seen.contains("is pink, and wet with 160 units")
+    expect say("ann", "soda 1 1") == "Put soda on 1 square."
+    expect say("ann", "probe 1 1 at 0") == seen
+    power_loss()
+    start([])
+    expect say("bob", "probe 1 1 at 0") == seen
+  })
+}
