@@ -357,22 +357,25 @@ type HalfMinutes = Int where 1 <= it <= 150
 type Event = stroke(model.ToolName, model.Patch) | pause(HalfMinutes) | look | power_cut | restart
 type Events = List<Event> where it.size <= 10
 
-fn expect_same_sheet(visitor: Str, plain: model.Mural) {
-  picture = say(visitor, "look")
-  expect picture.lines()[1..21].map(line => "{line[3..]}")
+// `time` is what follows each command, such as " at 5".
+fn expect_same_sheet(visitor: Str, plain: model.Mural, time: Str = "") {
+  picture = say(visitor, "look{time}")
+  top = if time.is_empty() { 1 } else { 2 }
+  expect picture.lines()[top..top + 20].map(line => "{line[3..]}")
     == List.filled_by(20, i => plain.letters(i + 1))
 
   cell = plain.at(3, 2)
   wetness = if cell.water == 0 and not cell.is_waxed { "dry" } else { "with {cell.water} unit" }
-  expect say(visitor, "probe 3 2").contains(wetness)
+  expect say(visitor, "probe 3 2{time}").contains(wetness)
 }
 
 // The talking takes a few seconds in all, so only the pauses can complete a minute.
 test "the server agrees with a plain mural, through pauses and restarts" (events: Events) {
   with_server(() => {
-    var plain = model.Mural(), half_minutes = 0
+    var plain = model.Mural(), half_minutes = 0, event_minutes = Set<Int>()
     for i, event in [Event.stroke(:lemon, :across)] + events {
       visitor = "visitor-{i}"
+      event_minutes.add(plain.minute())
       match event {
         :stroke(tool, patch) => {
           count = plain.fill(tool.name, patch)
@@ -393,6 +396,12 @@ test "the server agrees with a plain mural, through pauses and restarts" (events
     }
 
     expect_same_sheet("bob", plain)
+    expect minute_told("bob") == plain.minute()
+    for minute in event_minutes {
+      for earlier in max(minute - 1, 0)..=minute {
+        expect_same_sheet("bob", plain.as_of(earlier), " at {earlier}")
+      }
+    }
   })
 }
 
@@ -760,6 +769,66 @@ test "a minute that was told on a full disk stands if the clock is set back once
     if each(false, true) { expect say("ann", "soda 1 1") == "Put soda on 1 square." }
     expect minute_told("bob") == 60
     expect say("bob", "probe 1 1 at 59") == seen
+  })
+}
+
+type Upset = stroke(model.ToolName) | pause(Seconds) | setback(Doublings) | restart(Gentle) | crash
+type Upsets = List<Upset> where it.size <= 8
+
+test "the count never goes lower, and a minute that's over always looks the same" (upsets: Upsets) {
+  with_server(() => {
+    paint_fenced_drop()
+    move_clock(1m)
+    var told = 0, seen = Map<Int, Text>()
+    for i, upset in upsets {
+      visitor = "visitor-{i}"
+      minute = minute_told(visitor)
+      expect minute >= replace(edit told, minute)
+      if not seen.has(told - 1) { seen[told - 1] = say(visitor, "probe 1 1 at {told - 1}") }
+      match upset {
+        :stroke(tool) => _ = say(visitor, "{tool.name} 1 1")
+        :pause(length) => move_clock(1s * length)
+        :setback(size) => move_clock(-1s * 2.pow(size))
+        :restart(speed) => start_at_speed(speed)
+        :crash => {
+          power_loss()
+          start([])
+        }
+      }
+    }
+
+    expect minute_told("bob") >= told
+    for minute, reply in seen { expect say("bob", "probe 1 1 at {minute}") == reply }
+  })
+}
+
+test "whatever fails, a stroke that's being saved as a minute ends doesn't change what was seen" {
+  with_server(() => {
+    paint_fenced_drop()
+    seen = simulate(() => {
+      _ = write_bytes("ann", "soda 1 1\n", 1ms)
+      move_clock(1m)
+      say("bob", "probe 1 1 at 0")
+    })
+
+    _ = say("cy", "water 1 1")
+    power_loss()
+    start([])
+
+    // A fault may have lost the reply, or cut it short.
+    if seen.starts_with("Minute 0:") { expect say("di", "probe 1 1 at 0").starts_with(seen) }
+  })
+}
+
+test "looking back while others paint leaves the painting as they made it" {
+  with_server(() => {
+    paint_fenced_drop()
+    move_clock(10m)
+    lines = ["replay 0 9 9", "soda 1 1", "probe 1 1 back 1"]
+    replies = simulate(only: [], () => tasks.map(lines, line => say(line, line)))
+    expect replies[0] == say("bob", "replay 0 9 9") and replies[0].count(" 1  P#.") == 2
+    expect replies[2].starts_with("Minute 9:\nSquare 1 1 is pink, and wet with 151 units")
+    expect say("bob", "probe 1 1").starts_with("Square 1 1 is purple, and wet with 250 units")
   })
 }
 
