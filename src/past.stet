@@ -22,6 +22,19 @@ pub Past is store.Tables
 pub fn Past.new() -> Past { Past {} }
 
 pub fn Past.add_stroke(edit self, minute: Int) {
+  // **Forgetting.** After more than 1,000 strokes, the past reaches back to the 1,000th latest.
+  claim if old @strokes.size < 1_000 {
+    @strokes == old @strokes + [minute] and @earliest == old @earliest
+  } else {
+    @strokes == (old @strokes)[1..] + [minute] and @earliest == @strokes[0]
+  }
+
+  // The sheets before that are dropped, and no others.
+  claim every kept: Int {
+    is_dropped = old @strokes.size >= 1_000 and kept < @earliest
+    @sheets.row(kept) == if is_dropped { none } else { (old @sheets).row(kept) }
+  }
+
   @strokes.push(minute)
   if @strokes.size <= max_strokes { return }
   _ = @strokes.remove(0)

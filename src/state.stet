@@ -12,6 +12,8 @@ import ./square { Liquid, Outcome, Tool, Units }
 // How many of the paper's minutes pass in one real minute.
 pub type Speed = Int where 1 <= it <= 3_600
 
+pub type Minute = Int where it >= 0
+
 pub type State {
   sheet: Sheet = Sheet(),
 
@@ -22,7 +24,7 @@ pub type State {
   speed: Speed = 1,
 
   // The number of the sheet's current minute.
-  pub readonly minute: Int = 0,
+  pub readonly minute: Minute = 0,
 
   pub readonly past: Past = Past(),
 }
@@ -161,15 +163,22 @@ fn State.paint(edit self, now: Moment, tool: Tool, spots: [Spot], shown: Int = 0
 
   claim @is_in_step(now)
 
-  // Nor does it put off the paper's next minute, or bring it forward.
+  // It goes on record once, even if it changed nothing.
+  claim if old @past.strokes.size < 1_000 {
+    @past.strokes == old @past.strokes + [@minute]
+  } else {
+    @past.strokes == (old @past.strokes)[1..] + [@minute]
+  }
+
+  // It doesn't put off the paper's next minute, or bring it forward.
   claim if old @minute_began is none {
     @minute_began == now
   } else {
     @minute_began == (old self).caught_up(now).minute_began
   }
 
-  if @minute_began is none { @minute_began = now }
   @catch_up(now, shown)
+  if @minute_began is none { @minute_began = now }
   @past.add_stroke(@minute)
   @sheet.paint(tool, spots)
 }
@@ -216,12 +225,16 @@ pub fn State.recall(self, minute: Int) -> Sheet {
   if minute == @minute { @sheet } else { @past.recall(minute) }
 }
 
+spec fn is_same_now(a: State, b: State) -> Bool {
+  (a.sheet, a.minute_began, a.speed, a.minute) == (b.sheet, b.minute_began, b.speed, b.minute)
+}
+
 // **Looking.** A look leaves no trace in what any later visit finds, and so no number of looks
 // does.
 pub proof fn a_look_changes_nothing(state: State, look: Moment, later: Moment) {
   require look <= later, if state.minute_began is some(began) { began <= look }
 
-  claim state.caught_up(look).caught_up(later) == state.caught_up(later)
+  claim is_same_now(state.caught_up(look).caught_up(later), state.caught_up(later))
 
   if state.minute_began is some(began) and state.caught_up(look).minute_began is some(moved) {
     first = minutes_between(began, look, state.speed)

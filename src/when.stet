@@ -23,6 +23,13 @@ pub fn replay(from: Integer, to: Integer, step: Integer) -> When? {
 
 // Returns none if it names a minute that's out of range.
 pub fn When.minutes(self, earliest: Int, current: Int) -> List<Int>? {
+  claim if result is some(minutes) {
+    every minute in minutes { earliest <= minute <= current }
+  }
+
+  claim if self is :at(minute) { is_just(result, minute.value(), earliest, current) }
+  claim if self is :back(count) { is_just(result, current - count.value(), earliest, current) }
+
   match self {
     :at(minute) => [try in_range(minute, earliest, current)]
     :back(count) => [try in_range(Integer.from_int(current).sub(count), earliest, current)]
@@ -34,6 +41,11 @@ pub fn When.minutes(self, earliest: Int, current: Int) -> List<Int>? {
       minutes
     }
   }
+}
+
+spec fn is_just(found: List<Int>?, wanted: Int, earliest: Int, current: Int) -> Bool {
+  minutes = found else return wanted < earliest or wanted > current
+  minutes == [wanted]
 }
 
 fn in_range(number: Integer, earliest: Int, current: Int) -> Int? {
