@@ -1,5 +1,7 @@
 // What the server saves, and how the paper keeps up with the clock. The minutes that have passed
 // are worked out when a visitor paints or looks, and the server looks once a minute itself.
+part state_proofs
+
 import tasks
 import server/rules
 import server/saved_state
@@ -46,6 +48,8 @@ pub State is saved_state.Stored {
     } else {
       after.is_in_step(tx.now)
     }
+
+    proved require after.minute >= before.minute
   }
 }
 
@@ -130,15 +134,19 @@ fn State.is_current(self, now: Moment, shown: Int) -> Bool {
 
 // Ages the sheet and moves the count on together. Neither goes backward.
 fn State.pass_minutes(edit self, minutes: Int) {
+  claim is_same_painting(old self, self)
+
   if minutes <= 0 { return }
   @past.end_minute(@minute, @sheet)
   @sheet.pass_minutes(minutes)
   @minute += minutes
+  proof waiting_keeps_the_painting(old self, self)
 }
 
 // If the clock has been set back, the paper carries on from the new time without changing.
 fn State.catch_up(edit self, now: Moment, shown: Int = 0) {
   claim (old self).sheet_at(now, shown) == @sheet and (old self).minute_due(now, shown) == @minute
+  claim is_same_painting(old self, self)
   claim if old @minute_began is none { @minute_began is none } else { @is_in_step(now) }
 
   // What's left over of a minute counts toward the next.
@@ -161,7 +169,8 @@ fn State.paint(edit self, now: Moment, tool: Tool, spots: [Spot], shown: Int = 0
       and sheet.is_one_stroke(tool, spots, found, @sheet, result)
   }
 
-  claim @is_in_step(now)
+  claim @is_in_step(now) and @minute == (old self).minute_due(now, shown)
+  claim keeps_the_past(old self, self)
 
   // It goes on record once, even if it changed nothing.
   claim if old @past.strokes.size < 1_000 {
@@ -199,6 +208,7 @@ fn State.set_speed(edit self, now: Moment, speed: Speed) {
   // **Speed.** The time until now counts at the old speed.
   claim @speed == speed and (old self).sheet_at(now, 0) == @sheet
   claim if old @minute_began is none { @minute_began is none } else { @is_in_step(now) }
+  claim is_same_painting(old self, self) and @minute == (old self).minute_due(now, 0)
 
   // A minute that was half over still is.
   claim if (old self).caught_up(now).minute_began is some(before) {
@@ -216,11 +226,11 @@ fn State.caught_up(self, now: Moment) -> State {
   state
 }
 
-pub fn State.remembers(self, minute: Int) -> Bool { @past.earliest <= minute <= @minute }
-
 // The sheet at the end of a minute, or as it is so far in the current one.
 pub fn State.recall(self, minute: Int) -> Sheet {
-  require @remembers(minute)
+  require @past.earliest <= minute <= @minute
+
+  claim @sheet_in(minute) == result
 
   if minute == @minute { @sheet } else { @past.recall(minute) }
 }
@@ -268,6 +278,8 @@ pub fn paint(tool: Tool, spots: [Spot]) -> List<Outcome> {
         and sheet.is_one_stroke(tool, spots, found, state.sheet, result)
     }
 
+    claim keeps_the_past(old state, state)
+
     state.paint(tx.now, tool, spots, shown)
   })
 }
@@ -279,7 +291,11 @@ pub fn current() -> Frozen<State> {
   now = Clock.now()
   shown = Unsaved.get()
   if not database.state().is_up_to_date(now, shown) {
-    database.change(rules.no_caller(), (state, tx) => state.catch_up(tx.now, shown)) catch e {
+    database.change(rules.no_caller(), (state, tx) => {
+      claim is_same_painting(old state, state)
+
+      state.catch_up(tx.now, shown)
+    }) catch e {
       // Nothing is lost, since the same minutes can be worked out again.
       Log.line("can't save the passing of time: {e}")
       unsaved = database.state().caught_up(now)
@@ -309,5 +325,9 @@ pub fn keep_time() {
 // Returns once the speed is on disk. If it's there already, this works even on a full disk.
 pub fn set_speed(speed: Speed) {
   if database.state().speed == speed { return }
-  database.change(rules.no_caller(), (state, tx) => state.set_speed(tx.now, speed))
+  database.change(rules.no_caller(), (state, tx) => {
+    claim is_same_painting(old state, state)
+
+    state.set_speed(tx.now, speed)
+  })
 }

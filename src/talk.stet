@@ -2,6 +2,7 @@
 import cores
 import net
 import server/listener
+import server/saved_state
 import ./grid { height, Spot, width }
 import ./protocol { Sight }
 import ./report
@@ -94,6 +95,9 @@ fn show(sight: Sight, sheet: Sheet) -> Text {
 }
 
 fn look_back(sight: Sight, asked: When) -> Text {
+  // All that it may save is the passing of time.
+  claim never uses saved_state.Store except [state.current]
+
   // The whole reply comes from this one state, so a stroke can't make it forget a minute midway.
   mural = state.current()
   minutes = asked.minutes(mural.past.earliest, mural.minute)
