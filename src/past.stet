@@ -62,9 +62,7 @@ pub fn Past.add_stroke(edit self, minute: Int) {
 fn Past.last_kept(self, minute: Int) -> Int {
   claim result == last_stroke(@strokes, minute)
 
-  for at, stroke in reverse @strokes {
-    invariant last_stroke(@strokes[..at], minute) == last_stroke(@strokes, minute)
-
+  for stroke in reverse @strokes {
     if stroke <= minute { return stroke }
   }
 

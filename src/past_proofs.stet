@@ -69,6 +69,7 @@ pub proof fn ending_a_minute_records_it(
   claim after.sheet_in(asked)
     == if asked < minute { before.sheet_in(asked) } else { present.after(asked - minute) }
 
+  // If this minute had no strokes, waiting on from it is one longer wait from the last kept sheet.
   start = last_stroke(before.strokes, minute)
   if asked >= minute and before.sheets.row(start) is some(kept) {
     sheet.waits_add_up(kept, minute - start, asked - minute)

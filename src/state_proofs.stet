@@ -49,7 +49,6 @@ proof fn waiting_keeps_the_painting(before: State, after: State) {
       before.past, after.past, before.minute, before.sheet, after.minute,
     )
     prove every minute: Minute { after.sheet_in(minute) == before.sheet_in(minute) } by {
-      past.ending_a_minute_records_it(before.past, after.past, before.minute, before.sheet, minute)
       if minute >= after.minute {
         sheet.waits_add_up(before.sheet, after.minute - before.minute, minute - after.minute)
       }
