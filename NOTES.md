@@ -34,7 +34,7 @@ None.
 - A line that isn't a command gets advice, and the connection stays open, since people type here. One that begins as HTTP is closed. Commands may be in either case, and empty lines are ignored.
 - A line may have 1,024 bytes. A visitor who's silent for six hours is disconnected, and so is one whose client takes over five minutes to send a line. An unfinished line is never painted.
 - There are no accounts or quotas, so anyone who can connect can paint over anything.
-- Minute 0 begins with the first stroke, and the count goes on, wet or dry, as the paper ages. A mural that was saved without a count keeps its sheet, and its last saved minute is minute 0.
+- Minute 0 begins with the first stroke, and the count goes on, wet or dry, as the paper ages. A mural that was saved without a count keeps its sheet, and its last saved minute is minute 0. The first start on such a mural needs room on the disk, or it exits with 1 and changes nothing.
 - The past reaches back to minute 0, or, after more than 1,000 strokes, to the minute of the 1,000th latest. Every saved stroke counts, even one that changed nothing. Anything earlier is forgotten.
 - `history` lists the latest 20 minutes that had strokes, counts only the latest 1,000 strokes, and names no tool or square. A minute's number has no commas, but a count does, as in `Minute 1000: 1,000 strokes.`
 - A number of minutes that's missing or isn't plain digits gets advice, and so does a replay with a STEP of 0, FROM after TO or over 24 pictures. Only then is a minute that's out of range refused, with the range. That goes for TO even if no picture falls on it.
