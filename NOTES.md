@@ -1,7 +1,7 @@
 # Notes
 
 ## Open questions
-None.
+- Should a finger be able to move paint past wax, or out of a dry square? The smudge's ticket names neither, and its step would do both. Rules 3 and 4 are in the brief, so they win, and those steps move nothing. That includes a diagonal step between two waxed squares, or a diagonal line of wax would no longer be a seal.
 
 ## Rules that must always hold
 1. Acid and alkali cancel one for one, and a unit of buffer absorbs one unit of either until it's used up.
@@ -14,6 +14,8 @@ None.
 8. Looking back shows exactly what a visitor would have seen at the end of that minute, whether or not anyone looked or the server was running.
 9. The past never changes. Once I've been told the minute, the count never goes lower, and each earlier minute looks the same until it's forgotten, despite later strokes, crashes, another speed or a clock set back. The one exception: if the clock is set back while nothing can be saved, the paper and its minute may go back as far as the last save.
 10. Looking back never changes the painting.
+11. A smudge adds no paint and loses none: the sheet has as much acid, alkali and buffer as before, counting what has reacted.
+12. A smudge changes no square that's off its line.
 
 ## Other rules that a visitor would notice
 - Buffer doesn't bleed. Its water does, but the buffer clings to the square where it fell.
@@ -21,13 +23,17 @@ None.
 - The paper ages while the server is off, at the speed that the server last ran at.
 - A new sheet stays damp until its first stroke, and then dries in an hour where it's left alone.
 - The paper changes once a minute. Things bleed between squares that share a side, so a diagonal line of wax is a seal. Nothing runs off the sheet's edge.
-- Water wicks into dry paper, but acid and alkali only move between two wet squares.
+- Water wicks into dry paper, but acid and alkali only bleed between two wet squares.
 - Acid and alkali cancel each other before buffer absorbs either. What has canceled or been absorbed stays in its square for good, and has no color.
 - Buffer absorbs what's already in a square too, so it erases paint.
 - Drying and wetting don't change a square's color, except by moving acid or alkali.
 - A square holds up to 600 units of water, and sheds the rest. A drop that would take it past 100,000 units of free acid, alkali or buffer runs off whole, and the visitor is told.
 - A waxed square keeps its color and its water, and drops slide off it.
-- A stroke puts one drop on each of its squares, even where it crosses itself. If any corner is off the sheet, nothing is painted.
+- A tool is used once on each of its stroke's squares, even where the stroke crosses itself. If any corner is off the sheet, nothing is painted.
+- A smudge takes exactly two squares, which may be the same, and follows the line that a tool would. At each step, half of the free acid or alkali under the finger, rounded down, moves to the next square and reacts as a drop's would. Water, buffer and what has reacted stay put.
+- A smudge's step moves nothing if it would take the next square past 100,000 free units, if it starts on a dry square, if either square is waxed, or if it goes diagonally between two waxed squares. The finger goes on to the end anyway, and the reply just counts the steps that moved anything.
+- A smudge can push paint onto a dry square, where it stays, and diagonally past the corner of one waxed square.
+- A smudge is a stroke, even if it moves nothing. One that gets advice isn't.
 - If the clock is set back, the paper carries on from the new time. It may lose up to two real minutes of the time that the server was running, or gain up to one of its own, and a look can make a difference within that. If the clock is set forward, the paper ages by that much.
 - A minute that's told while nothing can be saved is saved by the next change that can be, even if the clock has been set back since. If the server stops before then, only the clock can bring that minute back.
 - A new `--speed` applies from when the server begins to listen. If it can't be saved, the server exits with 1. A mural that was saved without a speed has speed 1 until then.
