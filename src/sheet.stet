@@ -91,6 +91,25 @@ pub fn Sheet.paint(edit self, tool: Tool, spots: [Spot]) -> List<Outcome> {
   outcomes
 }
 
+// Drags a finger along the line, and returns how many of its steps moved anything.
+pub fn Sheet.smudge(edit self, line: [Spot]) -> Int {
+  var count = 0
+  for step in 1..line.size {
+    if @smudge_step(line[step - 1], line[step]) { count += 1 }
+  }
+
+  count
+}
+
+fn Sheet.smudge_step(edit self, from: Spot, to: Spot) -> Bool {
+  // A diagonal line of wax is a seal, so paint can't slip between two of its squares.
+  if @at(Spot { x: from.x, y: to.y }).is_waxed and @at(Spot { x: to.x, y: from.y }).is_waxed {
+    return false
+  }
+
+  @squares.edit_two(from.index(), to.index(), (here, next) => here.smudge_onto(edit next))
+}
+
 // ## Time
 
 // Whether all the bare paper is dry, so that time no longer changes the sheet.

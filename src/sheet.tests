@@ -101,3 +101,55 @@ test "wax keeps a square as it was, even wet, until it's scraped" {
   sheet = painted(["lemon 3 3", "wax 3 3", "soda fill 1 1 5 5", "1000", "scrape 3 3"])
   expect sheet.at(spot) == painted(["lemon 3 3"]).at(spot)
 }
+
+// ## Smudging
+
+fn Sheet.drag(edit self, from: (grid.Column, grid.Row), to: (grid.Column, grid.Row)) -> Int {
+  @smudge(grid.path_through([Spot { x: from.0, y: from.1 }, Spot { x: to.0, y: to.1 }]))
+}
+
+// The free acid of the first squares of the top row. Alkali counts as negative.
+fn Sheet.sourness(self, count: Int) -> List<Int> {
+  @squares[..count].map(it => it.acid - it.alkali)
+}
+
+test "each step of a smudge moves half of what's under the finger, including what was there" {
+  (tool, sign) = each(("lemon", 1), ("soda", -1))
+  var sheet = painted(["{tool} 1 1", "{tool} 3 1"])
+  expect sheet.drag((1, 1), (4, 1)) == 3
+  expect sheet.sourness(5) == [5_000, 2_500, 6_250, 6_250, 0].map(units => sign * units)
+}
+
+test "a smudge may fill a square, but a step that would overfill it moves nothing" {
+  (tool, sign) = each(("lemon", 1), ("soda", -1))
+  var sheet = painted(List.filled(2, "{tool} 1 1") + List.filled(9, "{tool} 2 1"))
+  expect [sheet.drag((1, 1), (2, 1)), sheet.drag((1, 1), (2, 1))] == [1, 0]
+  expect sheet.sourness(2) == [sign * 10_000, sign * 100_000]
+}
+
+test "a smudge takes nothing into wax or out of it, and goes on beyond it" {
+  var sheet = painted(["lemon 1 1 3 1", "wax 2 1"])
+  expect sheet.drag((1, 1), (4, 1)) == 1
+  expect sheet.sourness(4) == [10_000, 10_000, 5_000, 5_000]
+}
+
+test "a smudge can't slip through a diagonal line of wax, but passes one waxed corner" {
+  var sealed = painted(["wax 2 1 1 2", "lemon 1 1", "soda 2 2"])
+  before = copy sealed
+  expect sealed.drag((1, 1), (2, 2)) == 0 and sealed.drag((2, 2), (1, 1)) == 0
+  expect sealed == before
+
+  var open = painted([each("wax 2 1", "wax 1 2"), "lemon 1 1"])
+  expect open.drag((1, 1), (2, 2)) == 1 and open.at(Spot { x: 2, y: 2 }).acid == 5_000
+}
+
+test "a smudge can push paint onto a dry square, but not off it until it's wet again" {
+  var sheet = painted(["60", "lemon 1 1"])
+  expect sheet.drag((1, 1), (4, 1)) == 1
+  expect sheet.drag((2, 1), (4, 1)) == 0
+  expect sheet.sourness(4) == [5_000, 5_000, 0, 0]
+
+  _ = sheet.paint(:drop(:water), [Spot { x: 2, y: 1 }])
+  expect sheet.drag((2, 1), (4, 1)) == 1
+  expect sheet.sourness(4) == [5_000, 2_500, 2_500, 0]
+}

@@ -197,6 +197,19 @@ fn Square.add_drop(edit self, liquid: Liquid) -> Outcome {
   :taken
 }
 
+// Moves half of this square's free acid or alkali to the next, and returns whether any moved.
+pub fn Square.smudge_onto(edit self, edit next: Square) -> Bool {
+  if @water == 0 or is_sealed_between(self, next) { return false }
+  (moved_acid, moved_alkali) = (@acid / 2, @alkali / 2)
+  if moved_acid == 0 and moved_alkali == 0 { return false }
+  acid = Units.of(next.acid + moved_acid) else return false
+  alkali = Units.of(next.alkali + moved_alkali) else return false
+  next = next.reacted(next.water, acid, alkali, next.buffer)
+  @acid -= moved_acid
+  @alkali -= moved_alkali
+  true
+}
+
 // ## A minute of bleeding and drying
 
 pub const evaporation = 1  // The water that a square loses each minute.
