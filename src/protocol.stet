@@ -2,13 +2,14 @@
 import big { Integer }
 import ./grid { Column, height, Row, Spot, width }
 import ./square { Liquid, Tool }
+import ./stroke { Stroke }
 import ./view
 import ./when { When }
 
 pub type Sight = picture(view.Style) | probe(Spot)
 
 pub type Request =
-  | paint(Tool, List<Spot>)
+  | paint(Stroke)
   | look(Sight)
   | look_back(Sight, When)
   | time
@@ -71,7 +72,7 @@ pub const help: Str = """
   """
 
 pub fn parse(line: [u8]) -> Request {
-  claim if succeeds and result is :paint(_, spots) { grid.has_no_repeats(spots) }
+  claim if succeeds and result is :paint(stroke) { stroke.is_well_formed() }
 
   text = line.utf8_lossy().lower_ascii()
   words = text.words().list()
@@ -89,7 +90,7 @@ pub fn parse(line: [u8]) -> Request {
     ["history"] => :history
     ["help"] => :help
     ["quit"] => :quit
-    [name, ..] if tool_named(name) is some(tool) => :paint(tool, parse_stroke(words[1..]))
+    [name, ..] if tool_named(name) is some(tool) => :paint(:tool(tool, parse_stroke(words[1..])))
     else => fail Mistake.unknown_command
   }
 }

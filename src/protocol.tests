@@ -1,9 +1,9 @@
 test "a stroke is a drop, a path or a rectangle" {
   (a, b) = (Spot { x: 1, y: 2 }, Spot { x: 36, y: 20 })
-  expect parse("  Lemon\t1 2 ") == :paint(:drop(:lemon), [a])
-  expect parse("wax 1 2") == :paint(:wax, [a])
-  expect parse("soda 1 2 36 20") == :paint(:drop(:soda), grid.path_through([a, b]))
-  expect parse("water fill 1 2 36 20") == :paint(:drop(:water), grid.rectangle(a, b))
+  expect parse("  Lemon\t1 2 ") == :paint(:tool(:drop(:lemon), [a]))
+  expect parse("wax 1 2") == :paint(:tool(:wax, [a]))
+  expect parse("soda 1 2 36 20") == :paint(:tool(:drop(:soda), grid.path_through([a, b])))
+  expect parse("water fill 1 2 36 20") == :paint(:tool(:drop(:water), grid.rectangle(a, b)))
 }
 
 test "a stroke has to say where it goes" {

@@ -2,8 +2,15 @@
 import ./color
 import ./grid { Spot }
 import ./square { Liquid, Outcome, Square, Tool }
+import ./stroke { Effect }
 
-pub fn of_stroke(tool: Tool, outcomes: [Outcome]) -> Text {
+pub fn of_stroke(effect: Effect) -> Text {
+  match effect {
+    :used(tool, outcomes) => of_tool(tool, outcomes)
+  }
+}
+
+fn of_tool(tool: Tool, outcomes: [Outcome]) -> Text {
   taken = squares(outcomes.count(it => it is :taken))
   var text = match tool {
     :drop(liquid) => "Put {liquid.name} on {taken}."

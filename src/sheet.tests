@@ -10,8 +10,8 @@ fn painted(script: [Str]) -> Sheet {
       continue
     }
 
-    :paint(tool, spots) = protocol.parse(line) else panic("not a stroke")
-    _ = sheet.paint(tool, spots)
+    :paint(stroke) = protocol.parse(line) else panic("not a stroke")
+    _ = stroke.apply(edit sheet)
   }
 
   sheet

@@ -6,10 +6,10 @@ import tasks
 import server/rules
 import server/saved_state
 import server/store
-import ./grid { Spot }
 import ./past { Past }
 import ./sheet { Sheet }
-import ./square { Liquid, Outcome, Tool, Units }
+import ./square { Liquid, Units }
+import ./stroke { Effect, Stroke }
 
 // How many of the paper's minutes pass in one real minute.
 pub type Speed = Int where 1 <= it <= 3_600
@@ -162,11 +162,10 @@ fn State.catch_up(edit self, now: Moment, shown: Int = 0) {
   @minute_began = began + minute_at(@speed) * minutes
 }
 
-fn State.paint(edit self, now: Moment, tool: Tool, spots: [Spot], shown: Int = 0) -> List<Outcome> {
+fn State.paint(edit self, now: Moment, stroke: Stroke, shown: Int = 0) -> Effect {
   // A stroke lands on the sheet as it is now, and doesn't age by the time that passed before it.
-  claim if grid.has_no_repeats(spots) {
-    (old self).sheet_at(now, shown) is some(found)
-      and sheet.is_one_stroke(tool, spots, found, @sheet, result)
+  claim if stroke.is_well_formed() {
+    (old self).sheet_at(now, shown) is some(found) and stroke.makes(found, @sheet, result)
   }
 
   claim @is_in_step(now) and @minute == (old self).minute_due(now, shown)
@@ -189,7 +188,7 @@ fn State.paint(edit self, now: Moment, tool: Tool, spots: [Spot], shown: Int = 0
   @catch_up(now, shown)
   if @minute_began is none { @minute_began = now }
   @past.add_stroke(@minute)
-  @sheet.paint(tool, spots)
+  stroke.apply(edit @sheet)
 }
 
 // How long a part of the paper's minute takes at another speed.
@@ -264,8 +263,8 @@ proof fn whole_minutes_come_off(span: Int, minutes: Int, length: Int) {
 }
 
 // Returns once the stroke is on disk.
-pub fn paint(tool: Tool, spots: [Spot]) -> List<Outcome> {
-  proved require grid.has_no_repeats(spots)
+pub fn paint(stroke: Stroke) -> Effect {
+  proved require stroke.is_well_formed()
 
   // The whole stroke is one change, and it succeeds only if the store has saved that.
   claim saved_state.Database.change.calls.size <= 1
@@ -273,14 +272,14 @@ pub fn paint(tool: Tool, spots: [Spot]) -> List<Outcome> {
 
   shown = Unsaved.get()
   database.change(rules.no_caller(), (state, tx) => {
-    claim if grid.has_no_repeats(spots) {
+    claim if stroke.is_well_formed() {
       (old state).sheet_at(tx.now, shown) is some(found)
-        and sheet.is_one_stroke(tool, spots, found, state.sheet, result)
+        and stroke.makes(found, state.sheet, result)
     }
 
     claim keeps_the_past(old state, state)
 
-    state.paint(tx.now, tool, spots, shown)
+    state.paint(tx.now, stroke, shown)
   })
 }
 

@@ -1,4 +1,4 @@
-import ./grid
+import ./grid { Spot }
 import ./model
 import ./protocol
 import ./square { Square }
@@ -8,7 +8,7 @@ type Seconds = Int where 0 <= it <= 600
 fn wet_mural(now: Moment, speed: Speed) -> State {
   var state = State { speed }
   patch = grid.rectangle(Spot { x: 1, y: 1 }, Spot { x: 4, y: 4 })
-  _ = state.paint(now, :drop(:lemon), patch)
+  _ = state.paint(now, :tool(:drop(:lemon), patch))
   state
 }
 
@@ -29,7 +29,7 @@ test "the paper ages the same however often it's looked at" (gaps: [Seconds; 4],
 test "a stroke doesn't age by the time that passed before it" {
   var state = wet_mural(Moment.epoch(), 1)
   spot = Spot { x: 20, y: 10 }
-  _ = state.paint(Moment.epoch() + 24h * 365_000, :drop(:soda), [spot])
+  _ = state.paint(Moment.epoch() + 24h * 365_000, :tool(:drop(:soda), [spot]))
   expect state.sheet.at(spot).water == 100
 }
 
@@ -51,9 +51,9 @@ test "the mural agrees with a plain one, square by square" (steps: Steps, speed:
     match step {
       :stroke(name, patch, drops) => {
         if first_stroke is none { first_stroke = now }
-        :paint(tool, spots) = protocol.parse(patch.command(name)) else panic("not a stroke")
+        :paint(stroke) = protocol.parse(patch.command(name)) else panic("not a stroke")
         for _ in 0..drops {
-          outcomes = state.paint(now, tool, spots)
+          :used(_, outcomes) = state.paint(now, stroke)
           expect outcomes.count(it => it is :taken) == plain.fill(name.name, patch)
         }
       }

@@ -3,12 +3,12 @@ import cores
 import net
 import server/listener
 import server/saved_state
-import ./grid { height, Spot, width }
+import ./grid { height, width }
 import ./protocol { Sight }
 import ./report
 import ./sheet { Sheet }
-import ./square { Tool }
 import ./state
+import ./stroke { Stroke }
 import ./view
 import ./when { When }
 
@@ -30,7 +30,7 @@ const welcome: Text = """
 
 pub fn handle_connection(edit connection: listener.Connection) {
   // No line is painted twice.
-  claim before state.paint(_, _) {
+  claim before state.paint(_) {
     state.paint.calls.size < listener.Connection.read_line.calls.size
   }
 
@@ -40,8 +40,8 @@ pub fn handle_connection(edit connection: listener.Connection) {
     last protocol.parse returned asked and after answer(_) returned _ { protocol.parse called }
   }
 
-  claim before state.paint(tool, spots) {
-    last protocol.parse returned asked and asked == :paint(tool, spots)
+  claim before state.paint(stroke) {
+    last protocol.parse returned asked and asked == :paint(stroke)
   }
 
   reply(edit connection, welcome)
@@ -71,10 +71,10 @@ pub fn handle_connection(edit connection: listener.Connection) {
 fn reply(edit connection: listener.Connection, text: Str) { connection.send("{text}\n\n") }
 
 fn answer(request: protocol.Request) -> Text {
-  proved require if request is :paint(_, spots) { grid.has_no_repeats(spots) }
+  proved require if request is :paint(stroke) { stroke.is_well_formed() }
 
   match request {
-    :paint(tool, spots) => paint(tool, spots)
+    :paint(stroke) => paint(stroke)
     :look(sight) => show(sight, state.current_sheet())
     :look_back(sight, asked) => look_back(sight, asked)
     :time => {
@@ -115,16 +115,16 @@ fn look_back(sight: Sight, asked: When) -> Text {
   parts.join("\n")
 }
 
-fn paint(tool: Tool, spots: [Spot]) -> Text {
-  proved require grid.has_no_repeats(spots)
+fn paint(stroke: Stroke) -> Text {
+  proved require stroke.is_well_formed()
 
   // **Confirming.** A stroke is tried once, since a failed save may still have reached the disk.
-  // It's confirmed only after it's saved, with the outcomes that came back.
+  // It's confirmed only after it's saved, with the effect that came back.
   claim state.paint.calls.size <= 1
-  claim before state.paint(used, squares) { used == tool and squares == spots }
-  claim before report.of_stroke(used, outcomes) { used == tool and state.paint returned outcomes }
+  claim before state.paint(sent) { sent == stroke }
+  claim before report.of_stroke(effect) { state.paint returned effect }
 
-  outcomes = state.paint(tool, spots) catch e {
+  effect = state.paint(stroke) catch e {
     Log.line("can't save a stroke: {e}")
     if e.had_no_effect() {
       return "Sorry: that couldn't be saved, so nothing was painted."
@@ -133,7 +133,7 @@ fn paint(tool: Tool, spots: [Spot]) -> Text {
     return "Sorry: that may not have been saved. Look before you paint it again."
   }
 
-  report.of_stroke(tool, outcomes)
+  report.of_stroke(effect)
 }
 
 pub fn send_goodbye(socket: net.Conn, reason: listener.EndReason) {
