@@ -21,6 +21,7 @@ pub type Request =
 pub type Mistake =
   | unknown_command
   | bad_stroke
+  | bad_smudge
   | bad_probe
   | off_the_sheet
   | bad_minute
@@ -33,6 +34,7 @@ pub fn Mistake.advice(self) -> Text {
   match self {
     :unknown_command => "I don't know that command. Try: help"
     :bad_stroke => "say where, as in: lemon 5 3, or lemon 5 3 12 3, or lemon fill 5 3 12 8"
+    :bad_smudge => "say which two squares to smudge from and to, as in: smudge 5 3 12 3"
     :bad_probe => "say which square, as in: probe 5 3"
     :off_the_sheet => "a square is a column from 1 to {width}, and then a row from 1 to {height}."
     :bad_minute => "say when in plain digits, as in: look at 120, or probe 5 3 back 10"
@@ -47,6 +49,7 @@ pub const help: Str = """
   TOOL X Y            use a tool on column X of row Y, as in: lemon 5 3
   TOOL X Y X Y ...    draw lines from each square to the next
   TOOL fill X Y X Y   cover the rectangle between two corners
+  smudge X Y X Y      drag wet paint from the first square toward the second
   look                show the sheet in letters
   color               show it in color, if your terminal can
   probe X Y           explain a square's chemistry
@@ -86,6 +89,10 @@ pub fn parse(line: [u8]) -> Request {
     ["probe", ..] => fail Mistake.bad_probe
     ["replay", "color" | "colour", ..] => :look_back(:picture(:color), parse_replay(words[2..]))
     ["replay", ..] => :look_back(:picture(:letters), parse_replay(words[1..]))
+    ["smudge", x, y, to_x, to_y] if x != "fill" => {
+      :paint(:smudge(grid.path_through([parse_spot(x, y), parse_spot(to_x, to_y)])))
+    }
+    ["smudge", ..] => fail Mistake.bad_smudge
     ["time"] => :time
     ["history"] => :history
     ["help"] => :help

@@ -17,6 +17,18 @@ test "a stroke with any corner off the sheet is refused whole" {
   expect parse("{each("soda", "soda 1 1", "soda fill 1 1")} {corner}") fails :off_the_sheet
 }
 
+test "a smudge follows the line that lemon would" (from: Spot, to: Spot) {
+  ends = "{from.x} {from.y} {to.x} {to.y}"
+  :paint(:tool(_, line)) = parse("lemon {ends}") else panic("not a stroke")
+  expect parse("Smudge {ends}") == :paint(:smudge(line))
+}
+
+test "a smudge takes exactly two squares, both on the sheet" {
+  ends = each("", "5 5", "5 5 8", "5 5 8 5 8 8", "fill 5 5 8", "fill 5 5 8 8", "5 5 8 5 at 0")
+  expect parse("smudge {ends}") fails :bad_smudge
+  expect parse("smudge {each("0 5 8 5", "5 21 8 5", "5 5 37 5", "5 5 8 x")}") fails :off_the_sheet
+}
+
 test "each way to look can look back" {
   command = each("look", "color", "colour", "look color", "look colour", "probe 5 3")
   :look(sight) = parse(command) else panic("not a look")
@@ -64,7 +76,6 @@ test "a replay steps from FROM without passing TO, and both have to be in range"
 }
 
 test "no bytes crash the parser" (line: List<u8>) {
-  _ = parse(concat([each("", "lemon ", "lemon fill ", "look at ", "replay 1 2 "), line])) catch _ {
-    return
-  }
+  start = each("", "lemon ", "lemon fill ", "smudge 1 2 3 ", "look at ", "replay 1 2 ")
+  _ = parse(concat([start, line])) catch _ { return }
 }

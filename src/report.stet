@@ -7,6 +7,7 @@ import ./stroke { Effect }
 pub fn of_stroke(effect: Effect) -> Text {
   match effect {
     :used(tool, outcomes) => of_tool(tool, outcomes)
+    :smudged(count) => "Smudged paint onto {squares(count)}."
   }
 }
 

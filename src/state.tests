@@ -53,7 +53,7 @@ test "the mural agrees with a plain one, square by square" (steps: Steps, speed:
         if first_stroke is none { first_stroke = now }
         :paint(stroke) = protocol.parse(patch.command(name)) else panic("not a stroke")
         for _ in 0..drops {
-          :used(_, outcomes) = state.paint(now, stroke)
+          :used(_, outcomes) = state.paint(now, stroke) else panic("not a tool")
           expect outcomes.count(it => it is :taken) == plain.fill(name.name, patch)
         }
       }

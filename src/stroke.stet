@@ -3,14 +3,17 @@ import ./grid { Spot }
 import ./sheet { Sheet }
 import ./square { Outcome, Tool }
 
-pub type Stroke = | tool(Tool, List<Spot>)
+pub type Stroke = tool(Tool, List<Spot>) | smudge(List<Spot>)
 
 // What came of a stroke.
-pub type Effect = | used(Tool, List<Outcome>)
+pub type Effect =
+  | used(Tool, List<Outcome>)
+  | smudged(Int)  // This many steps moved paint.
 
 pub spec fn Stroke.is_well_formed(self) -> Bool {
   match self {
     :tool(_, spots) => grid.has_no_repeats(spots)
+    :smudge(line) => grid.has_no_repeats(line)
   }
 }
 
@@ -22,6 +25,7 @@ pub spec fn Stroke.makes(self, before: Sheet, after: Sheet, effect: Effect) -> B
         and used == tool
         and sheet.is_one_stroke(tool, spots, before, after, outcomes)
     }
+    :smudge(_) => effect is :smudged(_)
   }
 }
 
@@ -30,5 +34,6 @@ pub fn Stroke.apply(self, edit paper: Sheet) -> Effect {
 
   match self {
     :tool(tool, spots) => :used(tool, paper.paint(tool, spots))
+    :smudge(line) => :smudged(paper.smudge(line))
   }
 }
