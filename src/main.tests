@@ -354,7 +354,15 @@ test "a look that races with a stroke neither loses it nor counts a minute twice
 }
 
 type HalfMinutes = Int where 1 <= it <= 150
-type Event = stroke(model.ToolName, model.Patch) | pause(HalfMinutes) | look | power_cut | restart
+
+type Event =
+  | stroke(model.ToolName, model.Patch)
+  | smudge(model.Streak)
+  | pause(HalfMinutes)
+  | look
+  | power_cut
+  | restart
+
 type Events = List<Event> where it.size <= 10
 
 // `time` is what follows each command, such as " at 5".
@@ -380,6 +388,10 @@ test "the server agrees with a plain mural, through pauses and restarts" (events
         :stroke(tool, patch) => {
           count = plain.fill(tool.name, patch)
           expect say(visitor, patch.command(tool)).cut('.').0.words().has("{count}")
+        }
+        :smudge(streak) => {
+          count = plain.smudge(streak.drag)
+          expect say(visitor, streak.drag.command()).starts_with("Smudged paint onto {count} ")
         }
         :pause(length) => {
           move_clock(30s * length)

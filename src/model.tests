@@ -74,6 +74,48 @@ pub fn Mural.fill(edit self, tool: Str, patch: Patch) -> Int {
   count
 }
 
+pub fn Mural.dab(edit self, tool: Str, x: Int, y: Int) {
+  @has_been_painted = true
+  _ = @rows[y - 1][x - 1].take_tool(tool)
+}
+
+// Returns how many steps moved anything.
+pub fn Mural.smudge(edit self, drag: Drag) -> Int {
+  @has_been_painted = true
+  steps = max((drag.to_x - drag.x).abs(), (drag.to_y - drag.y).abs())
+  var count = 0, x = drag.x, y = drag.y
+  for step in 1..=steps {
+    last_x = replace(edit x, nearest(drag.x * (steps - step) + drag.to_x * step, steps))
+    last_y = replace(edit y, nearest(drag.y * (steps - step) + drag.to_y * step, steps))
+    var here = @at(last_x, last_y), next = @at(x, y)
+
+    // The paint needs a way round by the sides of bare squares.
+    has_way = [@at(last_x, y), @at(x, last_y)].any(between => not between.is_waxed)
+    if here.water == 0 or here.is_waxed or next.is_waxed or not has_way { continue }
+
+    half = (here.acid + here.alkali) / 2
+    if here.acid > 0 {
+      here.acid -= half
+      next.acid += half
+    } else {
+      here.alkali -= half
+      next.alkali += half
+    }
+
+    if half == 0 or max(next.acid, next.alkali) > 100_000 { continue }
+    next.react()
+    @rows[last_y - 1][last_x - 1] = here
+    @rows[y - 1][x - 1] = next
+    count += 1
+  }
+
+  count
+}
+
+fn nearest(numerator: Int, denominator: Int) -> Int {
+  numerator / denominator + if 2 * (numerator % denominator) >= denominator { 1 } else { 0 }
+}
+
 pub fn Mural.wait(edit self, minutes: Int) {
   if not @has_been_painted { return }
   for _ in 0..minutes {
@@ -132,6 +174,19 @@ pub table Patch | left: Int | top: Int | right: Int | bottom: Int {
 
 pub fn Patch.command(self, tool: ToolName) -> Text {
   "{tool.name} fill {@left} {@top} {@right} {@bottom}"
+}
+
+pub data Drag { x: Int, y: Int, to_x: Int, to_y: Int }
+
+pub fn Drag.command(self) -> Text { "smudge {@x} {@y} {@to_x} {@to_y}" }
+
+// These run along the patches, across them and into them.
+pub table Streak | drag: Drag {
+  along          | Drag { x: 1, y: 3, to_x: 36, to_y: 3 }
+  upward         | Drag { x: 3, y: 20, to_x: 3, to_y: 1 }
+  diagonal       | Drag { x: 1, y: 1, to_x: 20, to_y: 20 }
+  slanting       | Drag { x: 36, y: 19, to_x: 2, to_y: 2 }
+  in_place       | Drag { x: 2, y: 2, to_x: 2, to_y: 2 }
 }
 
 pub type Drops = Int where 1 <= it <= 12  // Enough to saturate a square.

@@ -34,8 +34,19 @@ test "a stroke doesn't age by the time that passed before it" {
 }
 
 type Tenths = Int where 0 <= it <= 150  // Tenths of the paper's minute.
-type Step = stroke(model.ToolName, model.Patch, model.Drops) | pause(Tenths) | look
+
+type Step =
+  | stroke(model.ToolName, model.Patch, model.Drops)
+  | smudge(model.Streak)
+  | pause(Tenths)
+  | look
+
 type Steps = List<Step> where it.size <= 10
+
+fn stroke_in(line: Str) -> Stroke {
+  :paint(stroke) = protocol.parse(line) else panic("not a stroke")
+  stroke
+}
 
 fn expect_same_squares(real: Sheet, plain: model.Mural) {
   for spot in grid.rectangle(Spot { x: 1, y: 1 }, Spot { x: 36, y: 20 }) {
@@ -51,11 +62,16 @@ test "the mural agrees with a plain one, square by square" (steps: Steps, speed:
     match step {
       :stroke(name, patch, drops) => {
         if first_stroke is none { first_stroke = now }
-        :paint(stroke) = protocol.parse(patch.command(name)) else panic("not a stroke")
+        stroke = stroke_in(patch.command(name))
         for _ in 0..drops {
           :used(_, outcomes) = state.paint(now, stroke) else panic("not a tool")
           expect outcomes.count(it => it is :taken) == plain.fill(name.name, patch)
         }
+      }
+      :smudge(streak) => {
+        if first_stroke is none { first_stroke = now }
+        expect state.paint(now, stroke_in(streak.drag.command()))
+          == :smudged(plain.smudge(streak.drag))
       }
       :pause(tenths) => {
         now = now + 6s * tenths / speed
@@ -72,5 +88,39 @@ test "the mural agrees with a plain one, square by square" (steps: Steps, speed:
 
   for minute in 0..=minutes {
     expect_same_squares(state.recall(minute), plain.as_of(minute))
+  }
+}
+
+type Near = Int where 1 <= it <= 3
+data Dab { tool: model.ToolName, drops: model.Drops, is_waxed: Bool }
+
+// The patches are too coarse for a finger to meet diagonal wax, or wet and dry squares by turns.
+test "smudges agree with the plain mural's on a crowded corner" (
+  dabs: [Dab?; 9],
+  drags: [[Near; 4]; 8],
+  is_dry: Bool,
+) {
+  var sheet = Sheet(), plain = model.Mural()
+  if is_dry {
+    plain.dab("scrape", 1, 1)  // This starts its clock.
+    plain.wait(60)
+    sheet.pass_minutes(60)
+  }
+
+  for i, maybe in dabs {
+    dab = maybe else continue
+    (x, y) = (i % 3 + 1, i / 3 + 1)
+    var tools = List.filled(dab.drops, dab.tool)
+    if dab.is_waxed { tools.push(:wax) }
+    for tool in tools {
+      _ = stroke_in("{tool.name} {x} {y}").apply(edit sheet)
+      plain.dab(tool.name, x, y)
+    }
+  }
+
+  for ends in drags {
+    drag = model.Drag { x: ends[0], y: ends[1], to_x: ends[2], to_y: ends[3] }
+    expect stroke_in(drag.command()).apply(edit sheet) == :smudged(plain.smudge(drag))
+    expect_same_squares(sheet, plain)
   }
 }
