@@ -981,6 +981,56 @@ test "a smudge survives a crash, and the past shows it from its own minute on" {
   })
 }
 
+test "a smudge counts toward the latest 1,000 strokes" {
+  with_server(() => {
+    paint_for_half_an_hour()
+    scrape_bare_paper(996)
+    expect say("bob", "time") == "It's minute 30. You can look back to minute 0."
+    expect say("ann", "smudge 9 9 9 9") == "Smudged paint onto 0 squares."
+    expect say("bob", "time") == "It's minute 30. You can look back to minute 10."
+  })
+}
+
+test "a smudge that can't be saved moves nothing" {
+  with_server(() => {
+    paint_all(["lemon 1 1"])
+    set_disk_fault(:full)
+    expect say("ann", "smudge 1 1 2 1") == "Sorry: that couldn't be saved, so nothing was painted."
+    expect free("acid", "1 1") == 10_000
+    expect say("ann", "history") == "Minute 0: 1 stroke."
+  })
+}
+
+test "when visitors smudge and paint at once, they take turns" {
+  with_server(() => {
+    paint_all(["lemon 1 1"])
+    lines = ["smudge 1 1 2 1", "smudge 1 1 1 2", "lemon 1 1"]
+    _ = simulate(only: [], () => tasks.map(lines, line => say(line, line)))
+
+    // The second drop lands before both smudges, between them or after them.
+    taken = ["2 1", "1 2"].map(place => free("acid", place)).sorted()
+    expect taken[..] is [5_000, 10_000] | [5_000, 7_500] | [2_500, 5_000]
+    expect free("acid", "1 1") == 20_000 - taken.sum()
+  })
+}
+
+test "whatever fails, a smudge lands whole and at most once, and the visitor isn't misled" {
+  with_server(() => {
+    paint_all(["lemon 1 1"])
+    reply = simulate(() => say("ann", "smudge 1 1 3 1"))
+    power_loss()
+    start([])
+
+    // A fault may have cost a minute, in which the paint bled.
+    streak = [1, 2, 3].map(x => free("acid", "{x} 1 at 0"))
+    has_landed = streak == [5_000, 2_500, 2_500]
+    expect has_landed or streak == [10_000, 0, 0]
+    expect say("bob", "history") == "Minute 0: {if has_landed { "2 strokes" } else { "1 stroke" }}."
+    if reply.starts_with("Smudged ") { expect has_landed }
+    if reply.contains("nothing was painted") { expect not has_landed }
+  })
+}
+
 test "help tells of smudging" {
   with_server(() => { expect say("ann", "help").contains("smudge X Y X Y") })
 }

@@ -48,6 +48,7 @@ def visit(number):
     lemon = visitor.paint(f"lemon {x} {y} {37 - x} 20")
     visitor.paint(f"buffer {x} {y}")
     soda = visitor.paint(f"soda {x} 1 {x} {y}")
+    assert visitor.say(f"smudge {x} {y} {37 - x} {21 - y}").startswith("Smudged paint onto ")
     assert len(visitor.say("color").splitlines()) == 22
     return lemon, soda
 
@@ -64,6 +65,7 @@ try:
     assert host.paint("water fill 1 1 36 20") == 720
     longest_line = ("lemon" + " 1 1 36 9" * 113).ljust(1024)
     drops = [(host.paint(longest_line), host.paint("soda fill 1 1 36 20"))]
+    assert host.say("smudge 1 1 36 20".ljust(1024)).startswith("Smudged paint onto ")
     with ThreadPoolExecutor(100) as pool:
         drops += pool.map(visit, range(100))
 
