@@ -91,26 +91,20 @@ test "the mural agrees with a plain one, square by square" (steps: Steps, speed:
   }
 }
 
-type Near = Int where 1 <= it <= 3
-data Dab { tool: model.ToolName, drops: model.Drops, is_waxed: Bool }
+data Dab { tool: model.ToolName, drops: model.Drops, is_skipped: Bool, is_waxed: Bool }
 
 // The patches are too coarse for a finger to meet diagonal wax, or wet and dry squares by turns.
-test "smudges agree with the plain mural's on a crowded corner" (
-  dabs: [Dab?; 9],
-  drags: [[Near; 4]; 8],
-  is_dry: Bool,
-) {
+test "smudges agree with the plain mural's on a crowded corner" (dabs: [Dab; 9]) {
   var sheet = Sheet(), plain = model.Mural()
-  if is_dry {
+  if each(false, true) {
     plain.dab("scrape", 1, 1)  // This starts its clock.
     plain.wait(60)
     sheet.pass_minutes(60)
   }
 
-  for i, maybe in dabs {
-    dab = maybe else continue
+  for i, dab in dabs {
     (x, y) = (i % 3 + 1, i / 3 + 1)
-    var tools = List.filled(dab.drops, dab.tool)
+    var tools = List.filled(if dab.is_skipped { 0 } else { dab.drops }, dab.tool)
     if dab.is_waxed { tools.push(:wax) }
     for tool in tools {
       _ = stroke_in("{tool.name} {x} {y}").apply(edit sheet)
@@ -118,9 +112,13 @@ test "smudges agree with the plain mural's on a crowded corner" (
     }
   }
 
-  for ends in drags {
-    drag = model.Drag { x: ends[0], y: ends[1], to_x: ends[2], to_y: ends[3] }
-    expect stroke_in(drag.command()).apply(edit sheet) == :smudged(plain.smudge(drag))
+  corner = grid.rectangle(Spot { x: 1, y: 1 }, Spot { x: 3, y: 3 })
+  for from in corner {
+    for to in corner {
+      drag = model.Drag { x: from.x, y: from.y, to_x: to.x, to_y: to.y }
+      expect stroke_in(drag.command()).apply(edit sheet) == :smudged(plain.smudge(drag))
+    }
+
     expect_same_squares(sheet, plain)
   }
 }
