@@ -21,16 +21,38 @@ pub proof fn each_spot_has_its_own_square(a: Spot, b: Spot) {
 
 pub spec fn has_no_repeats(spots: [Spot]) -> Bool { spots.all_distinct(spot => spot) }
 
+// Whether each square touches the one before it, by a side or a corner.
+pub spec fn is_unbroken(line: [Spot]) -> Bool {
+  every i in 1..line.size { distance(line[i - 1], line[i]) <= 1 }
+}
+
+spec fn distance(a: Spot, b: Spot) -> Int { max((a.x - b.x).abs(), (a.y - b.y).abs()) }
+
 // The squares on straight lines from each corner to the next. Each is listed once, even where the
 // path crosses itself.
 pub fn path_through(corners: [Spot]) -> List<Spot> {
   claim has_no_repeats(result)
+  claim if corners.size == 2 { is_unbroken(result) }
 
   var spots = Set.of(corners.first_items(1))
   for i in 1..corners.size {
+    invariant if i == 1 { spots.keys() == corners.first_items(1) }
+    invariant if i == 2 { is_unbroken(spots.keys()) }
+
     (from, to) = (corners[i - 1], corners[i])
     steps = max((to.x - from.x).abs(), (to.y - from.y).abs())
     for step in 1..=steps {
+      // The first line never comes back to a square, so each step adds one.
+      invariant if i == 1 and steps > 0 {
+        is_unbroken(spots.keys())
+          and spots.keys().last() is some(last)
+          and last.x == part_way(from.x, to.x, step - 1, steps)
+          and last.y == part_way(from.y, to.y, step - 1, steps)
+          and every spot in spots.keys() { distance(from, spot) < step }
+      }
+
+      proof a_line_moves_a_square_at_a_time(from.x, to.x, step, steps)
+      proof a_line_moves_a_square_at_a_time(from.y, to.y, step, steps)
       x = part_way(from.x, to.x, step, steps)
       y = part_way(from.y, to.y, step, steps)
       spots.add(Spot { x, y })
@@ -40,9 +62,25 @@ pub fn path_through(corners: [Spot]) -> List<Spot> {
   spots.keys()
 }
 
+// The squares from one end of a straight line to the other.
+pub type Line { pub readonly spots: List<Spot> }
+  claim has_no_repeats(@spots) and is_unbroken(@spots)
+
+pub Line is Equal
+
+pub fn Line.new(from: Spot, to: Spot) -> Line { Line { spots: path_through([from, to]) } }
+
 // Rounds to the nearest, and a half upward, so a line is the same from either end.
 fn part_way(from: Int, to: Int, step: Int, steps: Int) -> Int {
   from + (2 * (to - from) * step + steps).floor_div(2 * steps)
+}
+
+proof fn a_line_moves_a_square_at_a_time(from: Int, to: Int, step: Int, steps: Int) {
+  require (to - from).abs() <= steps, 1 <= step <= steps
+
+  claim (part_way(from, to, step, steps) - part_way(from, to, step - 1, steps)).abs() <= 1
+  claim (part_way(from, to, step, steps) - from).abs() <= step
+  claim if (to - from).abs() == steps { (part_way(from, to, step, steps) - from).abs() == step }
 }
 
 spec fn is_between(n: Int, a: Int, b: Int) -> Bool { a <= n <= b or b <= n <= a }

@@ -90,7 +90,7 @@ pub fn parse(line: [u8]) -> Request {
     ["replay", "color" | "colour", ..] => :look_back(:picture(:color), parse_replay(words[2..]))
     ["replay", ..] => :look_back(:picture(:letters), parse_replay(words[1..]))
     ["smudge", x, y, to_x, to_y] if x != "fill" => {
-      :paint(:smudge(grid.path_through([parse_spot(x, y), parse_spot(to_x, to_y)])))
+      :paint(:smudge(grid.Line(parse_spot(x, y), parse_spot(to_x, to_y))))
     }
     ["smudge", ..] => fail Mistake.bad_smudge
     ["time"] => :time

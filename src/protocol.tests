@@ -19,8 +19,8 @@ test "a stroke with any corner off the sheet is refused whole" {
 
 test "a smudge follows the line that lemon would" (from: Spot, to: Spot) {
   ends = "{from.x} {from.y} {to.x} {to.y}"
-  :paint(:tool(_, line)) = parse("lemon {ends}") else panic("not a stroke")
-  expect parse("Smudge {ends}") == :paint(:smudge(line))
+  :paint(:smudge(line)) = parse("Smudge {ends}") else panic("not a smudge")
+  expect parse("lemon {ends}") == :paint(:tool(:drop(:lemon), line.spots))
 }
 
 test "a smudge takes exactly two squares, both on the sheet" {

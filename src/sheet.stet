@@ -1,10 +1,10 @@
 // The whole sheet of paper.
 must only panic explicitly
 
-part sheet_proofs
+part sheet_proofs, smudge_proofs
 
 import bytes { Bytes }
-import ./grid { area, Index, Spot, width }
+import ./grid { area, Index, Line, Spot, width }
 import ./square { Neighbors, Outcome, Solute, Square, Tool }
 
 const new_sheet_water = 60
@@ -26,12 +26,14 @@ pub spec fn total(squares: [Square], solute: Solute) -> Int {
 
 pub spec fn total_buffer(squares: [Square]) -> Int { squares.sum(it => square.all_buffer(it)) }
 
+spec fn loses_nothing(was: Square, now: Square) -> Bool {
+  square.all(now, :acid) >= square.all(was, :acid)
+    and square.all(now, :alkali) >= square.all(was, :alkali)
+    and square.all_buffer(now) >= square.all_buffer(was)
+}
+
 pub spec fn no_square_loses_anything(before: Sheet, after: Sheet) -> Bool {
-  every at, was in before.squares {
-    square.all(after.squares[at], :acid) >= square.all(was, :acid)
-      and square.all(after.squares[at], :alkali) >= square.all(was, :alkali)
-      and square.all_buffer(after.squares[at]) >= square.all_buffer(was)
-  }
+  every at, was in before.squares { loses_nothing(was, after.squares[at]) }
 }
 
 // Whether `after` is `before` with the tool used once on each spot, and nothing else touched, and
@@ -92,16 +94,50 @@ pub fn Sheet.paint(edit self, tool: Tool, spots: [Spot]) -> List<Outcome> {
 }
 
 // Drags a finger along the line, and returns how many of its steps moved anything.
-pub fn Sheet.smudge(edit self, line: [Spot]) -> Int {
+pub fn Sheet.smudge(edit self, line: Line) -> Int {
+  claim is_one_smudge(line.spots, old self, self, result)
+
+  // **Smudging.** It adds no paint and loses none.
+  claim every solute: Solute { total(@squares, solute) == total(old @squares, solute) }
+  claim total_buffer(@squares) == total_buffer(old @squares)
+
+  // It changes no square that's off its line.
+  claim every i in 0..area {
+    if not line.spots.any(spot => spot.index() == i) { @squares[i] == (old @squares)[i] }
+  }
+
+  // Nothing enters or leaves a waxed square.
+  claim every at, before in old @squares {
+    if before.is_waxed { @squares[at] == before }
+  }
+
+  // Nothing leaves a dry square.
+  claim every at, before in old @squares {
+    if before.water == 0 { loses_nothing(before, @squares[at]) }
+  }
+
+  claim if (old self).is_dry() { self == old self }
+
   var count = 0
-  for step in 1..line.size {
-    if @smudge_step(line[step - 1], line[step]) { count += 1 }
+  for step in 1..line.spots.size {
+    invariant is_smudged_so_far(line.spots, min(step, line.spots.size), old self, self, count)
+
+    (from, to) = (line.spots[step - 1], line.spots[step])
+
+    // The finger hasn't touched the next square yet, and it never moves wax.
+    prove @at(to) == (old self).at(to)
+    prove is_wax_in_the_way(self, from, to) == is_wax_in_the_way(old self, from, to)
+    has_moved = @smudge_step(from, to)
+    prove has_moved == (carried(old self, line.spots, step) != 0)
+    if has_moved { count += 1 }
   }
 
   count
 }
 
 fn Sheet.smudge_step(edit self, from: Spot, to: Spot) -> Bool {
+  proved require from != to
+
   // A diagonal line of wax is a seal, so paint can't slip between two of its squares.
   if @at(Spot { x: from.x, y: to.y }).is_waxed and @at(Spot { x: to.x, y: from.y }).is_waxed {
     return false

@@ -105,7 +105,7 @@ test "wax keeps a square as it was, even wet, until it's scraped" {
 // ## Smudging
 
 fn Sheet.drag(edit self, from: (grid.Column, grid.Row), to: (grid.Column, grid.Row)) -> Int {
-  @smudge(grid.path_through([Spot { x: from.0, y: from.1 }, Spot { x: to.0, y: to.1 }]))
+  @smudge(Line(Spot { x: from.0, y: from.1 }, Spot { x: to.0, y: to.1 }))
 }
 
 // The free acid of the first squares of the top row. Alkali counts as negative.

@@ -1,9 +1,9 @@
 // What a visitor can do to the sheet. Every kind is saved, recorded and confirmed in the same way.
-import ./grid { Spot }
+import ./grid { Line, Spot }
 import ./sheet { Sheet }
 import ./square { Outcome, Tool }
 
-pub type Stroke = tool(Tool, List<Spot>) | smudge(List<Spot>)
+pub type Stroke = tool(Tool, List<Spot>) | smudge(Line)
 
 // What came of a stroke.
 pub type Effect =
@@ -13,7 +13,7 @@ pub type Effect =
 pub spec fn Stroke.is_well_formed(self) -> Bool {
   match self {
     :tool(_, spots) => grid.has_no_repeats(spots)
-    :smudge(line) => grid.has_no_repeats(line)
+    :smudge(_) => true
   }
 }
 
@@ -25,7 +25,8 @@ pub spec fn Stroke.makes(self, before: Sheet, after: Sheet, effect: Effect) -> B
         and used == tool
         and sheet.is_one_stroke(tool, spots, before, after, outcomes)
     }
-    :smudge(_) => effect is :smudged(_)
+    :smudge(line) =>
+      effect is :smudged(count) and sheet.is_one_smudge(line.spots, before, after, count)
   }
 }
 
