@@ -67,6 +67,7 @@ pub proof fn no_smudge_crosses_a_fence(sheet: Sheet, inside: [Bool], line: Line,
     inside[line.spots[step - 1].index()] == inside[line.spots[step].index()]
   }
 
+  // A step that carries anything has a bare square that shares a side with both of its ends.
   (from, to) = (line.spots[step - 1], line.spots[step])
   grid.neighbors_share_a_side(from)
   grid.neighbors_share_a_side(to)
