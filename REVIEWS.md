@@ -37,3 +37,20 @@ README.md or NOTES.md names each of these gaps. I tried them, and they could hur
 - 60 visitors smudging at once, and then a kill: every stroke and every unit of acid was there.
 - 50 of the slowest replays at once, with 1,000 strokes on record: 9 s at worst, while a stroke took 10 ms.
 - Each data file removed, cut short or with a bit flipped, the folder removed or replaced while in use or reached through a link, a second server, and writes refused. Damage was harmless or was refused. The exception is a journal that's cut short after a kill, which opens without its last strokes and logs that it was cut.
+
+## 2027-01-06, a second review, at a366a12
+I looked where the review above didn't, and found no new bug. The code hasn't changed since, so its two bugs and six gaps are still open.
+
+### For the owner to decide
+- **A stranger who has left can hold up everyone's looks back for minutes.** Paint README.md's greeting, and let ten hours pass. Open 1,000 connections, and on each send `replay 577 600 1` and hang up. That took 21 s, and the server was busy for over two minutes more. Another visitor's `look at 420` took 7 s in place of 0.03, and README.md's `replay 0 420 60` took 49 s in place of 0.1. The next replay took 98 s. Nobody was told that the server was busy, though strokes and plain looks stayed instant. NOTES.md promises a second and ten, and doesn't say for how many visitors. With 200 replaying at once, a look back took 1.6 s and a replay 46 s. I haven't called it a bug, since NOTES.md also says that there are no quotas. Should the promise name a crowd, or should the server refuse some replays?
+- **One stranger can keep every newcomer out.** With a limit of 1,024 open files, the room holds 448. I opened that many connections and sent `time` on each, and newcomers got `Sorry: the room is full.` NOTES.md lets each stay silent for six hours. This was on loopback, and the server library's docs give an Internet address only half of the room. README.md doesn't mention the limit.
+- **On a full disk, looks get up to 1,000 times slower, even once the paper is dry.** Send `water fill 1 1 36 20` twice and `lemon fill 1 4 22 6`, make writes fail with ENOSPC, and let eleven hours pass. Probing all 720 squares, as a hunt for hidden buffer would, took 24 s and logged a line for each. With room, it took 0.02 s. Under a limit on file size in place of ENOSPC, with the probes sent at once, it took 117 s. The answers were right, and no promise covers this. Is that slowness acceptable until there's room?
+
+### What else I tried, without finding a bug
+All of it was on the built server, with disk faults from strace or a limit on file size.
+- A slow disk: a stroke's sync held for up to 70 s while others looked back, and one that then failed, was followed by a full disk, or met a SIGTERM. Looks back waited or were refused, and no minute that was shown changed.
+- Up to 900 painters on one square, with six visitors looking back, on a disk that was sound, slow, filling and emptying, or failing one sync in 60. Some 36,000 looks back were the same afterward and after a kill, no count went lower, and the square held exactly the confirmed drops.
+- Murals saved by builds of b7a7d52, 35bdcda and 7b0d36c, after a stop and after a kill. Each kept all 720 squares, and could be smudged. The last kept its past. Going back to the first two builds was refused and harmed nothing, and 7b0d36c opened a smudged mural.
+- A restart with 1,000 sheets kept (0.2 s and 56 MB), a start on a full disk, SIGINT, SIGHUP, a pause by SIGSTOP, and a stop during replays.
+- An HTTP POST with a stroke in its body and a URL of up to 2 MB, whole or in pieces. None painted.
+- Telnet's option bytes, a byte order mark, a backspace, bare carriage returns, wide digits and numbers such as `+5`, `05` and `0x5`. Also bad speeds, and a `--data` that's a file, is missing or holds other files.
