@@ -1,7 +1,7 @@
 # Notes
 
 ## Open questions
-- Should a finger be able to move paint past wax, or out of a dry square? The smudge's ticket names neither, and its step would do both. Rules 3 and 4 are in the brief, so they win, and those steps move nothing. That includes a diagonal step between two waxed squares, or a diagonal line of wax would no longer be a seal.
+None.
 
 ## Rules that must always hold
 1. Acid and alkali cancel one for one, and a unit of buffer absorbs one unit of either until it's used up.
