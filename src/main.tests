@@ -597,14 +597,54 @@ fn paint_for_half_an_hour() {
   move_clock(10m)
 }
 
-// These strokes change nothing. They're sent together, so that they all fit in one minute.
-fn scrape_bare_paper(count: Int) {
-  lines = "scrape 9 9\n".repeat(count)
-  replies = scenarios.write_bytes_until("ann", lines, 10s, so_far => {
+// The copies of the stroke are sent together, so that they all fit in one minute.
+fn repeat_stroke(stroke: Str, count: Int, reply: Str) {
+  replies = scenarios.write_bytes_until("ann", "{stroke}\n".repeat(count), 10s, so_far => {
     so_far.bytes().utf8_lossy().count("\n\n") == count
   })
 
-  expect replies.bytes().utf8_lossy().count("Scraped the wax off 0 squares.") == count
+  expect replies.bytes().utf8_lossy().count(reply) == count
+}
+
+// These strokes change nothing.
+fn scrape_bare_paper(count: Int) {
+  repeat_stroke("scrape 9 9", count, "Scraped the wax off 0 squares.")
+}
+
+test "a burst of strokes in one minute wipes out none of the past, and is counted in full" {
+  with_server(() => {
+    paint_all(greeting_strokes.map(stroke => stroke[..]))
+    move_clock(200m)
+    seen = say("bob", "look at 120")
+    repeat_stroke("smudge 1 1 1 1", 1_500, "Smudged paint onto 0 squares.")
+    for visitor in ["bob", "cy"] {
+      expect say(visitor, "time") == "It's minute 200. You can look back to minute 0."
+      expect say(visitor, "look at 120") == seen
+      expect say(visitor, "history") == "Minute 0: 7 strokes.\nMinute 200: 1,500 strokes."
+      kill()
+      start([])
+    }
+  })
+}
+
+test "the past reaches back to the 1,000th latest minute that had strokes" {
+  set_time_limit(120s)
+  with_server(() => {
+    began = checkpoint().at
+    for minute in 0..2_000 by 2 {
+      repeat_stroke("water 1 1", 2, "Put water on 1 square.")
+      move_clock(1m * (minute + 2) + 1s - 1ms * (checkpoint().at - began))
+    }
+
+    expect say("bob", "time") == "It's minute 2000. You can look back to minute 0."
+    seen = say("bob", "probe 1 1 at 2")
+    expect say("ann", "smudge 9 9 9 9") == "Smudged paint onto 0 squares."
+    expect say("bob", "look at 1") == "Sorry: you can look at minutes 2 to 2000."
+    scrape_bare_paper(1_000)
+    expect say("bob", "look at 1") == "Sorry: you can look at minutes 2 to 2000."
+    expect say("bob", "probe 1 1 at 2") == seen
+    expect say("bob", "history").ends_with("Minute 1998: 2 strokes.\nMinute 2000: 1,001 strokes.")
+  })
 }
 
 test "only the latest 1,000 strokes are on record, even if they changed nothing" {
