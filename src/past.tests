@@ -20,3 +20,23 @@ test "a sheet is kept just as long as its minute is remembered" {
   expect past.earliest == 1_100 - 1_000.ceil_div(strokes_a_minute)
   expect past.sheets.all().keys() == List.filled_by(1_100 - past.earliest, i => past.earliest + i)
 }
+
+type Quiet = Int where 0 <= it <= 1_001
+type Gap = Int where 1 <= it <= 3
+type BurstSize = Int where 1 <= it <= 1_200
+data Burst { after: Gap, size: BurstSize }
+type Bursts = List<Burst> where it.size <= 6
+
+// `lull` is how many fewer than 1,001 minutes had a stroke before the bursts.
+test "a minute costs the past the same however many strokes it has" (lull: Quiet, bursts: Bursts) {
+  var past = Past(), painted = List.filled_by(1_001 - lull, minute => minute)
+  for minute in painted { past.add_stroke(minute) }
+  for burst in bursts {
+    minute = (painted.last() else 0) + burst.after
+    painted.push(minute)
+    for _ in 0..burst.size { past.add_stroke(minute) }
+
+    expect past.earliest == if painted.size > 1_000 { painted[painted.size - 1_000] } else { 0 }
+    expect past.strokes.size == min(painted.size, 1_000)
+  }
+}
