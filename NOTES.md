@@ -16,6 +16,7 @@ None.
 10. Looking back never changes the painting.
 11. A smudge adds no paint and loses none: the sheet has as much acid, alkali and buffer as before, counting what has reacted.
 12. A smudge changes no square that's off its line.
+13. However many strokes one minute has, it costs the past no more than one stroke would.
 
 ## Other rules that a visitor would notice
 - Buffer doesn't bleed. Its water does, but the buffer clings to the square where it fell.
@@ -41,8 +42,9 @@ None.
 - A line may have 1,024 bytes. A visitor who's silent for six hours is disconnected, and so is one whose client takes over five minutes to send a line. An unfinished line is never painted.
 - There are no accounts or quotas, so anyone who can connect can paint over anything.
 - Minute 0 begins with the first stroke, and the count goes on, wet or dry, as the paper ages. A mural that was saved without a count keeps its sheet, and its last saved minute is minute 0. The first start on such a mural needs room on the disk, or it exits with 1 and changes nothing.
-- The past reaches back to minute 0, or, after more than 1,000 strokes, to the minute of the 1,000th latest. Every saved stroke counts, even one that changed nothing. Anything earlier is forgotten.
-- `history` lists the latest 20 minutes that had strokes, counts only the latest 1,000 strokes, and names no tool or square. A minute's number has no commas, but a count does, as in `Minute 1000: 1,000 strokes.`
+- The past reaches back to minute 0, or, once more than 1,000 minutes have had strokes, to the 1,000th latest of those minutes. Every saved stroke counts, even one that changed nothing. Anything earlier is forgotten.
+- `history` lists the latest 20 minutes that had strokes, counts every stroke of each, and names no tool or square. A minute's number has no commas, but a count does, as in `Minute 1000: 1,000 strokes.`
+- A mural that was saved with just its latest 1,000 strokes on record keeps that past and those counts. What it had forgotten stays forgotten.
 - A number of minutes that's missing or isn't plain digits gets advice, and so does a replay with a STEP of 0, FROM after TO or over 24 pictures. Only then is a minute that's out of range refused, with the range. That goes for TO even if no picture falls on it.
 - A number of minutes may have as many digits as fit in a line, and means just what it says. So a huge minute is out of range, and a huge STEP gives one picture.
 - `colour` and `look color` stand for `color` in a look back too, and `replay colour` for `replay color`.

@@ -1,4 +1,5 @@
 // These tests run the real main on a simulated network, disk and clock.
+import gzip
 import tasks
 import server/scenarios {
   checkpoint, kill, move_clock, power_loss, send_sigterm, set_disk_fault, start, wait, write_bytes,
@@ -647,21 +648,16 @@ test "the past reaches back to the 1,000th latest minute that had strokes" {
   })
 }
 
-test "only the latest 1,000 strokes are on record, even if they changed nothing" {
+test "every stroke is on record, even if it changed nothing" {
   with_server(() => {
     paint_for_half_an_hour()
-    expect say("bob", "history").lines()
-      == ["Minute 0: 2 strokes.", "Minute 10: 2 strokes.", "Minute 20: 1 stroke."]
+    earlier = "Minute 0: 2 strokes.\nMinute 10: 2 strokes.\nMinute 20: 1 stroke."
+    expect say("bob", "history") == earlier
 
-    scrape_bare_paper(996)
+    scrape_bare_paper(998)
     expect say("bob", "time") == "It's minute 30. You can look back to minute 0."
-    scrape_bare_paper(1)
-    expect say("bob", "time") == "It's minute 30. You can look back to minute 10."
-    expect say("bob", "look at 9") == "Sorry: you can look at minutes 10 to 30."
-    scrape_bare_paper(1)
     expect say("bob", "probe 1 1 at 10").contains("is green, and wet with 350 units")
-    expect say("bob", "history").lines()
-      == ["Minute 10: 1 stroke.", "Minute 20: 1 stroke.", "Minute 30: 998 strokes."]
+    expect say("bob", "history") == "{earlier}\nMinute 30: 998 strokes."
   })
 }
 
@@ -910,6 +906,57 @@ test "an old mural keeps its sheet, and its last saved minute is minute 0" {
   })
 }
 
+// ## Murals from when the past was counted in strokes
+
+// That program wrote these journals, here compressed. Each was stopped at speed 1, just after its
+// last stroke, which was in the second that's given.
+const stroke_murals = embed "../test/stroke_murals/"
+
+fn with_stroke_mural(name: Str, stopped: Int, scenario: fn()) {
+  scenarios.run(main, autostart: false, () => {
+    for (path, contents) in stroke_murals {
+      file = path.strip_prefix("{name}/") else continue
+      scenarios.write_file(
+        "data/{file.trim_suffix(".gz")}",
+        gzip.decompress(contents, max_output: 1 << 20),
+      )
+    }
+
+    move_clock(Moment.from_seconds(stopped + 1) - Moment.from_ms(checkpoint().at))
+    start_at_speed(1)
+    scenario()
+  })
+}
+
+// It had README.md's greeting in minute 0, and 1,500 smudges in minute 200.
+test "a mural that a burst had wiped keeps the past and the count that it had left" {
+  with_stroke_mural("burst", 1_799_293_514, () => {
+    expect say("ann", "time") == "It's minute 200. You can look back to minute 200."
+    expect say("ann", "history") == "Minute 200: 1,000 strokes."
+    expect say("ann", "smudge 1 1 1 1") == "Smudged paint onto 0 squares."
+    for visitor in ["bob", "cy"] {
+      expect say(visitor, "time") == "It's minute 200. You can look back to minute 200."
+      expect say(visitor, "history") == "Minute 200: 1,001 strokes."
+      expect say(visitor, "probe 7 8 at 200").contains("It holds 1,306 units of free acid.")
+      power_loss()
+      start([])
+    }
+  })
+}
+
+// It had the strokes of `paint_for_half_an_hour`.
+test "a mural that counted its past in strokes keeps every minute and count" {
+  with_stroke_mural("half_hour", 1_799_293_520, () => {
+    move_clock(10m)
+    expect say("ann", "time") == "It's minute 30. You can look back to minute 0."
+    expect say("ann", "history").lines()
+      == ["Minute 0: 2 strokes.", "Minute 10: 2 strokes.", "Minute 20: 1 stroke."]
+    expect say("ann", "probe 1 1 at 9").contains("is pink, and wet with 151 units")
+    expect say("ann", "probe 1 1 at 19").contains("is green, and wet with 341 units")
+    expect say("ann", "probe 1 1 at 20").contains("sealed under wax with 340 units")
+  })
+}
+
 // ## Smudging
 
 fn paint_all(strokes: [Str]) {
@@ -1018,16 +1065,6 @@ test "a smudge survives a crash, and the past shows it from its own minute on" {
     }
 
     expect say("bob", "history") == "Minute 0: 1 stroke.\nMinute 10: 1 stroke."
-  })
-}
-
-test "a smudge counts toward the latest 1,000 strokes" {
-  with_server(() => {
-    paint_for_half_an_hour()
-    scrape_bare_paper(996)
-    expect say("bob", "time") == "It's minute 30. You can look back to minute 0."
-    expect say("ann", "smudge 9 9 9 9") == "Smudged paint onto 0 squares."
-    expect say("bob", "time") == "It's minute 30. You can look back to minute 10."
   })
 }
 

@@ -4,13 +4,13 @@
 part past_proofs
 
 import server/store
+import ./history { has_minute, History, Tally }
 import ./sheet { Sheet }
 
-const max_strokes = 1_000
+const max_painted_minutes = 1_000
 
 pub type Past {
-  // The minute of each of the latest strokes, oldest first.
-  pub readonly strokes: List<Int> = [],
+  pub readonly history: History = History {},
 
   // The minutes before this one are forgotten.
   pub readonly earliest: Int = 0,
@@ -19,22 +19,20 @@ pub type Past {
   sheets: store.Table<Int, Sheet> = store.Table(),
 }
 
-pub Past is store.Tables
+pub Past is store.Tables { history as "strokes" }
 
 pub fn Past.new() -> Past { Past {} }
 
 pub fn Past.add_stroke(edit self, minute: Int) {
-  // **Forgetting.** After more than 1,000 strokes, the past reaches back to the 1,000th latest.
-  claim if old @strokes.size < 1_000 {
-    @strokes == old @strokes + [minute] and @earliest == old @earliest
-  } else {
-    @strokes == (old @strokes)[1..] + [minute] and @earliest == @strokes[0]
-  }
+  claim is_recorded(old @history.tallies, @history.tallies, minute)
 
-  // The sheets before that are dropped, and no others.
+  // **Forgetting.** After more than 1,000 minutes with strokes, the past reaches back to the
+  // 1,000th latest. The sheets before that are dropped, and no others.
+  spec was = (old @history).tallies
+  spec forgets = was.size >= 1_000 and not ends_with(was, minute)
+  claim @earliest == if forgets { @history.tallies[0].minute } else { old @earliest }
   claim every kept: Int {
-    is_dropped = old @strokes.size >= 1_000 and kept < @earliest
-    @sheets.row(kept) == if is_dropped { none } else { (old @sheets).row(kept) }
+    @sheets.row(kept) == if forgets and kept < @earliest { none } else { (old @sheets).row(kept) }
   }
 
   // A stroke changes no earlier minute that's still remembered.
@@ -46,24 +44,25 @@ pub fn Past.add_stroke(edit self, minute: Int) {
     }
   }
 
-  @strokes.push(minute)
-  if @strokes.size <= max_strokes { return }
-  _ = @strokes.remove(0)
-  @earliest = @strokes[0]
+  is_first = @history.add_stroke(minute)
+  spec counted = @history.tallies
+  if not is_first or @history.tallies.size <= max_painted_minutes { return }
+  _ = @history.tallies.remove(0)
+  @earliest = @history.tallies[0].minute
   _ = @sheets.remove_range(:before(@earliest))
   prove every asked in @earliest..minute {
-    last_stroke(@strokes, asked) == last_stroke(old @strokes, asked)
+    last_stroke(@history.tallies, asked) == last_stroke(was, asked)
   } by {
-    the_oldest_stroke_can_go(old @strokes + [minute], asked)
+    the_oldest_minute_can_go(counted, asked)
   }
 }
 
 // The latest minute, up to this one, whose sheet is kept once it's over.
 fn Past.last_kept(self, minute: Int) -> Int {
-  claim result == last_stroke(@strokes, minute)
+  claim result == last_stroke(@history.tallies, minute)
 
-  for stroke in reverse @strokes {
-    if stroke <= minute { return stroke }
+  for tally in reverse @history.tallies {
+    if tally.minute <= minute { return tally.minute }
   }
 
   0

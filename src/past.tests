@@ -1,9 +1,9 @@
-test "the past reaches back to minute 0 until there are more than 1,000 strokes" {
+test "the past reaches back to minute 0 until more than 1,000 minutes have had strokes" {
   var past = Past()
   for minute in 9..1_009 { past.add_stroke(minute) }
   expect past.earliest == 0
   past.add_stroke(2_000)
-  expect past.earliest == 10 and past.strokes.size == 1_000
+  expect past.earliest == 10 and past.history.tallies.size == 1_000
 }
 
 test "a sheet is kept just as long as its minute is remembered" {
@@ -17,8 +17,8 @@ test "a sheet is kept just as long as its minute is remembered" {
     past.end_minute(minute, Sheet())
   }
 
-  expect past.earliest == 1_100 - 1_000.ceil_div(strokes_a_minute)
-  expect past.sheets.all().keys() == List.filled_by(1_100 - past.earliest, i => past.earliest + i)
+  expect past.earliest == 100
+  expect past.sheets.all().keys() == List.filled_by(1_000, i => 100 + i)
 }
 
 type Quiet = Int where 0 <= it <= 1_001
@@ -37,6 +37,6 @@ test "a minute costs the past the same however many strokes it has" (lull: Quiet
     for _ in 0..burst.size { past.add_stroke(minute) }
 
     expect past.earliest == if painted.size > 1_000 { painted[painted.size - 1_000] } else { 0 }
-    expect past.strokes.size == min(painted.size, 1_000)
+    expect past.history.tallies.size == min(painted.size, 1_000)
   }
 }

@@ -1,44 +1,60 @@
 // Why the kept sheets give back every minute. None of this is in the built program.
 part of past
 
-// The minute of the last stroke up to the end of this minute, or 0 if there's none.
-spec fn last_stroke(strokes: [Int], minute: Int) -> Int {
-  claim result == 0 or (result <= minute and strokes.has(result))
-  claim if strokes.first() is some(first) and first <= minute { strokes.has(result) }
+spec fn ends_with(tallies: [Tally], minute: Int) -> Bool { tallies.last()?.minute == minute }
 
-  last = strokes.last() else return 0
-  if last <= minute { last } else { last_stroke(strokes[..strokes.size - 1], minute) }
+// Whether `after` counts one more stroke in this minute than `before`. Only a minute's first stroke
+// takes up a place, and then the oldest of 1,000 minutes gives way.
+pub spec fn is_recorded(before: [Tally], after: [Tally], minute: Int) -> Bool {
+  latest = after.last() else return false
+  earlier = after[..after.size - 1]
+  latest.minute == minute
+    and if ends_with(before, minute) {
+      latest.count == before[before.size - 1].count + 1 and earlier == before[..before.size - 1]
+    } else {
+      latest.count == 1 and earlier == if before.size < 1_000 { before } else { before[1..] }
+    }
 }
 
-proof fn the_oldest_stroke_can_go(strokes: [Int], minute: Int) {
-  claim if strokes.size >= 2 and strokes[1] <= minute {
-    last_stroke(strokes[1..], minute) == last_stroke(strokes, minute)
+// The minute of the last stroke up to the end of this minute, or 0 if there's none.
+spec fn last_stroke(tallies: [Tally], minute: Int) -> Int {
+  claim result == 0 or (result <= minute and has_minute(tallies, result))
+  claim if tallies.first() is some(first) and first.minute <= minute { has_minute(tallies, result) }
+
+  last = tallies.last() else return 0
+  if last.minute <= minute { last.minute } else { last_stroke(tallies[..tallies.size - 1], minute) }
+}
+
+proof fn the_oldest_minute_can_go(tallies: [Tally], minute: Int) {
+  claim if tallies.size >= 2 and tallies[1].minute <= minute {
+    last_stroke(tallies[1..], minute) == last_stroke(tallies, minute)
   }
 
-  if strokes.size > 2 {
-    the_oldest_stroke_can_go(strokes[..strokes.size - 1], minute)
+  if tallies.size > 2 {
+    the_oldest_minute_can_go(tallies[..tallies.size - 1], minute)
   }
 }
 
 // What the record gives for a minute, or none if the sheet that it needs isn't there.
 pub spec fn Past.sheet_in(self, minute: Int) -> Sheet? {
-  start = last_stroke(@strokes, minute)
+  start = last_stroke(@history.tallies, minute)
   kept = try @sheets.row(start)
   kept.after(minute - start)
 }
 
 // Whether this can be the past of a mural that's now in this minute, with this sheet.
 pub spec fn Past.leads_to(self, minute: Int, present: Sheet) -> Bool {
+  tallies = @history.tallies
   0 <= @earliest <= minute
-    and (@earliest == 0 or @strokes.first() == @earliest)
-    and @strokes.size <= 1_000
-    and @strokes.is_sorted()
-    and every stroke in @strokes { @earliest <= stroke <= minute }
-    and (last_stroke(@strokes, minute) == minute or @sheet_in(minute) == present)
+    and (@earliest == 0 or tallies.first()?.minute == @earliest)
+    and tallies.size <= 1_000
+    and history.is_in_order(tallies)
+    and every tally in tallies { @earliest <= tally.minute <= minute }
+    and (last_stroke(tallies, minute) == minute or @sheet_in(minute) == present)
     // It has every sheet that it needs and no others, so it doesn't grow for ever.
     and every kept: Int {
       (@sheets.row(kept) is not none)
-        == (kept < minute and (kept == @earliest or @strokes.has(kept)))
+        == (kept < minute and (kept == @earliest or has_minute(tallies, kept)))
     }
 }
 
@@ -46,13 +62,13 @@ pub spec fn Past.leads_to(self, minute: Int, present: Sheet) -> Bool {
 pub proof fn no_minute_is_missing(past: Past, minute: Int, present: Sheet, asked: Int) {
   require past.leads_to(minute, present), past.earliest <= asked < minute
 
-  claim past.sheets.row(last_stroke(past.strokes, asked)) is not none
+  claim past.sheets.row(last_stroke(past.history.tallies, asked)) is not none
 }
 
 // Whether `after` is `before` with the sheet kept, if this minute needs one.
 pub spec fn has_ended(before: Past, after: Past, minute: Int, present: Sheet) -> Bool {
-  (after.strokes, after.earliest) == (before.strokes, before.earliest) and every kept: Int {
-    is_new = kept == minute and last_stroke(before.strokes, minute) == minute
+  (after.history, after.earliest) == (before.history, before.earliest) and every kept: Int {
+    is_new = kept == minute and last_stroke(before.history.tallies, minute) == minute
     after.sheets.row(kept) == if is_new { some(present) } else { before.sheets.row(kept) }
   }
 }
@@ -70,7 +86,7 @@ pub proof fn ending_a_minute_records_it(
     == if asked < minute { before.sheet_in(asked) } else { present.after(asked - minute) }
 
   // If this minute had no strokes, waiting on from it is one longer wait from the last kept sheet.
-  start = last_stroke(before.strokes, minute)
+  start = last_stroke(before.history.tallies, minute)
   if asked >= minute and before.sheets.row(start) is some(kept) {
     sheet.waits_add_up(kept, minute - start, asked - minute)
   }

@@ -1,6 +1,7 @@
 // Tells visitors in words what has happened on the paper.
 import ./color
 import ./grid { Spot }
+import ./history { History }
 import ./square { Liquid, Outcome, Square, Tool }
 import ./stroke { Effect }
 
@@ -37,12 +38,11 @@ fn squares(count: Int) -> Text { count.with_noun("square", "squares") }
 
 const max_history_lines = 20
 
-// This is given just the minute of each stroke, so it can't give away a tool or a square.
-pub fn of_history(strokes: [Int]) -> Text {
-  if strokes.is_empty() { return "No strokes are on record." }
-  runs = strokes.chunks_by(minute => minute)
-  runs.last_items(max_history_lines)
-    .map(run => "Minute {run[0]}: {run.size.with_noun("stroke")}.")
+// This is given just minutes and counts, so it can't give away a tool or a square.
+pub fn of_history(history: History) -> Text {
+  if history.tallies.is_empty() { return "No strokes are on record." }
+  history.tallies.last_items(max_history_lines)
+    .map(tally => "Minute {tally.minute}: {tally.count.with_noun("stroke")}.")
     .join("\n")
 }
 

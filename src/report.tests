@@ -43,8 +43,15 @@ test "a saturated square" {
   ]
 }
 
+fn history_of(strokes: [Int]) -> Text {
+  var history = History {}
+  for minute in strokes { _ = history.add_stroke(minute) }
+
+  of_history(history)
+}
+
 test "history lists the latest 20 minutes that had strokes, oldest first" {
   strokes = List.filled_by(42, i => 1_000 + i / 2)
-  expect of_history(strokes) == List.filled_by(20, i => "Minute {1_001 + i}: 2 strokes.").join("\n")
-  expect of_history(List.filled(1_000, 1_000)) == "Minute 1000: 1,000 strokes."
+  expect history_of(strokes) == List.filled_by(20, i => "Minute {1_001 + i}: 2 strokes.").join("\n")
+  expect history_of(List.filled(1_000, 1_000)) == "Minute 1000: 1,000 strokes."
 }

@@ -172,11 +172,7 @@ fn State.paint(edit self, now: Moment, stroke: Stroke, shown: Int = 0) -> Effect
   claim keeps_the_past(old self, self)
 
   // It goes on record once, even if it changed nothing.
-  claim if old @past.strokes.size < 1_000 {
-    @past.strokes == old @past.strokes + [@minute]
-  } else {
-    @past.strokes == (old @past.strokes)[1..] + [@minute]
-  }
+  claim past.is_recorded(old @past.history.tallies, @past.history.tallies, @minute)
 
   // It doesn't put off the paper's next minute, or bring it forward.
   claim if old @minute_began is none {

@@ -30,7 +30,7 @@ spec fn keeps_the_past(before: State, after: State) -> Bool {
 
 // Whether only time has passed: every minute, past or to come, is as it would have been.
 spec fn is_same_painting(before: State, after: State) -> Bool {
-  (after.past.strokes, after.past.earliest) == (before.past.strokes, before.past.earliest)
+  (after.past.history, after.past.earliest) == (before.past.history, before.past.earliest)
     and if before.is_valid() {
       after.is_valid()
         and every minute: Minute { after.sheet_in(minute) == before.sheet_in(minute) }

@@ -81,7 +81,7 @@ fn answer(request: protocol.Request) -> Text {
       mural = state.current()
       "It's minute {mural.minute}. You can look back to minute {mural.past.earliest}."
     }
-    :history => report.of_history(state.database.state().past.strokes)
+    :history => report.of_history(state.database.state().past.history)
     :help => protocol.help
     :quit => "Goodbye."
   }
