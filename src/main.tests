@@ -880,6 +880,43 @@ test "looking back while others paint leaves the painting as they made it" {
   })
 }
 
+// ## A stroke in doubt
+
+const may_not_be_saved = "Sorry: that may not have been saved. Wait until history answers, then look before you paint it again."
+
+const not_saved = "Sorry: that couldn't be saved, so nothing was painted."
+const in_doubt = "Sorry: a stroke is in doubt, so that can't be shown yet."
+
+// The next write reaches the file. Its sync fails, and so does every try at truncating it away.
+fn break_disk() {
+  scenarios.main_host().edit_disk(disk => { disk.failing_changes = [1] + List.filled(10_000, 0) })
+}
+
+fn mend_disk() {
+  scenarios.main_host().edit_disk(disk => { disk.failing_changes = [] })
+}
+
+// Paints the fenced drop, sends soda to a failing disk in minute 10, and waits until minute 12.
+fn put_soda_in_doubt() {
+  paint_fenced_drop()
+  move_clock(10m)
+  break_disk()
+  expect say("ann", "soda 1 1").starts_with("Sorry: that may not have been saved.")
+  move_clock(2m)
+}
+
+test "a minute that was shown while a stroke was in doubt is the same after a restart" {
+  with_server(() => {
+    put_soda_in_doubt()
+    line = each("probe 1 1 at 10", "history")
+    seen = say("bob", line)
+    kill()
+    mend_disk()
+    start([])
+    expect seen == in_doubt or say("cy", line) == seen
+  })
+}
+
 // ## A mural from before minutes were counted
 
 // That program wrote these files, here without their padding. It painted `wax 2 1 1 2` and
