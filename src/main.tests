@@ -894,6 +894,7 @@ fn break_disk() {
 
 fn mend_disk() {
   scenarios.main_host().edit_disk(disk => { disk.failing_changes = [] })
+  set_disk_fault(:ok)
 }
 
 // Paints the fenced drop, sends soda to a failing disk in minute 10, and waits until minute 12.
@@ -914,6 +915,65 @@ test "a minute that was shown while a stroke was in doubt is the same after a re
     mend_disk()
     start([])
     expect seen == in_doubt or say("cy", line) == seen
+  })
+}
+
+// The lines of a history that are about earlier minutes.
+fn lines_before(minute: Int, history: Str) -> Text {
+  history.lines()
+    .filter(line => {
+      line.cut(':').0.trim_prefix("Minute ").to_int() is some(listed) and listed < minute
+    })
+    .join("\n")
+}
+
+type Trouble =
+  | stroke(model.ToolName)
+  | pause(Seconds)
+  | failing
+  | full
+  | mended
+  | killed
+  | power_cut
+
+type Troubles = List<Trouble> where it.size <= 12
+
+test "whatever the disk does, a minute that's over always looks the same" (troubles: Troubles) {
+  with_server(() => {
+    paint_fenced_drop()
+    move_clock(1m)
+    var seen = List<(Text, Text)>(), histories = List<(Int, Text)>()
+    for i, trouble in troubles + [Trouble.pause(60), :killed] {
+      visitor = "visitor-{i}"
+      match trouble {
+        :stroke(tool) => _ = say(visitor, "{tool.name} 1 1")
+        :pause(length) => move_clock(1s * length)
+        :failing => {
+          break_disk()
+          _ = say(visitor, "soda 1 1")
+        }
+        :full => set_disk_fault(:full, optional: true)
+        :mended => mend_disk()
+        :killed | :power_cut => {
+          if trouble is :killed { kill() } else { power_loss() }
+          mend_disk()
+          start([])
+        }
+      }
+
+      now = minute_told("looker-{i}")
+      for line in ["probe 1 1 at {now - 1}", "replay 0 {now - 1} {max(now / 2, 1)}"] {
+        reply = say("looker-{i}", line)
+        if reply != in_doubt { seen.push((line, reply)) }
+      }
+
+      history = say("looker-{i}", "history")
+      if history != in_doubt { histories.push((now, lines_before(now, history))) }
+    }
+
+    for (line, reply) in seen { expect say("bob", line) == reply }
+    history = say("bob", "history")
+    for (minute, lines) in histories { expect lines_before(minute, history) == lines }
   })
 }
 
