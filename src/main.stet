@@ -7,6 +7,7 @@ import system
 import tasks
 import server/listener
 import server/saved_state
+import ./pending
 import ./state { database, Speed }
 import ./talk
 
@@ -45,7 +46,9 @@ fn main() {
   system.private_file_modes()
   options = cli.read<Options>("mural")
   data: Path = options.data?.path() else "data"
-  with saved_state.Store = database.open_in(data), state.Unsaved = state.HighestMinute {} {
+  with saved_state.Store = database.open_in(data),
+      state.Unsaved = state.HighestMinute {},
+      pending.Pending = pending.PendingStrokes() {
     database.upkeep().run(() => serve(options.listen, options.speed))
   }
 }

@@ -902,7 +902,7 @@ fn put_soda_in_doubt() {
   paint_fenced_drop()
   move_clock(10m)
   break_disk()
-  expect say("ann", "soda 1 1").starts_with("Sorry: that may not have been saved.")
+  expect say("ann", "soda 1 1") == may_not_be_saved
   move_clock(2m)
 }
 
@@ -915,6 +915,91 @@ test "a minute that was shown while a stroke was in doubt is the same after a re
     mend_disk()
     start([])
     expect seen == in_doubt or say("cy", line) == seen
+  })
+}
+
+test "while a stroke is in doubt, its minute and the later ones are kept back, until a restart" {
+  with_server(() => {
+    put_soda_in_doubt()
+    expect say("bob", "time") == "It's minute 12. You can look back to minute 0."
+    expect say("bob", "probe 1 1").contains("is pink, and wet with 148 units")
+    expect say("bob", "probe 1 1 at 9").contains("is pink, and wet with 151 units")
+    for line in ["probe 1 1 at 10", "look back 0", "replay 0 12 6", "history"] {
+      for visitor in ["ann", "bob"] { expect say(visitor, line) == in_doubt }
+    }
+
+    expect say("bob", "replay 3 12 20") == say("bob", "look at 3")
+    expect say("bob", "look at 13") == "Sorry: you can look at minutes 0 to 12."
+    expect say("bob", "replay 10 13 1") == "Sorry: you can look at minutes 0 to 12."
+    expect say("bob", "replay 10 12 0").starts_with("Sorry: STEP has to be")
+
+    if each(true, false) { kill() } else { power_loss() }
+    mend_disk()
+    start([])
+    (square, history) = (say("cy", "probe 1 1 at 10"), say("cy", "history"))
+    if square.contains("is purple, and wet with 250 units") {
+      expect history == "Minute 0: 2 strokes.\nMinute 10: 1 stroke."
+    } else {
+      expect square.contains("is pink, and wet with 150 units")
+      expect history == "Minute 0: 2 strokes."
+    }
+  })
+}
+
+test "a stroke that's saved ends a doubt, and one that isn't neither ends one nor begins one" {
+  with_server(() => {
+    put_soda_in_doubt()
+    expect say("ann", "lemon 9 9") == not_saved
+    expect say("bob", "history") == in_doubt and say("bob", "probe 1 1 at 10") == in_doubt
+
+    mend_disk()
+    move_clock(1m)
+    expect say("ann", "lemon 9 9") == "Put lemon on 1 square."
+    set_disk_fault(:full)
+    expect say("ann", "lemon 9 9") == not_saved
+    lines = ["probe 1 1 at 10", "history"]
+    seen = lines.map(line => say("bob", line))
+    expect seen[0].contains("is pink, and wet with 150 units")
+    expect seen[1] == "Minute 0: 2 strokes.\nMinute 13: 1 stroke."
+
+    kill()
+    mend_disk()
+    start([])
+    expect lines.map(line => say("cy", line)) == seen
+  })
+}
+
+test "history answers once the disk works, even if the stroke in doubt was the first" {
+  with_server(() => {
+    break_disk()
+    expect say("ann", "soda 1 1") == may_not_be_saved
+    expect say("ann", "history") == in_doubt and say("ann", "look at 0") == in_doubt
+    mend_disk()
+    wait(1s)
+    expect say("ann", "history") == "No strokes are on record."
+    kill()
+    start([])
+    expect say("bob", "history") == "No strokes are on record."
+  })
+}
+
+test "looks back that race with strokes on a failing disk show nothing that a restart changes" {
+  with_server(() => {
+    paint_fenced_drop()
+    break_disk()
+    lookers = ["bob", "cy"]
+    for visitor in lookers[..] + ["di"] { _ = say(visitor, "help") }
+    seen = simulate(only: [], () => {
+      for painter in ["ann", "di"] { _ = write_bytes(painter, "soda 1 1\n", 0s) }
+      move_clock(1m)
+      tasks.map(lookers, visitor => say(visitor, "probe 1 1 at 0"))
+    })
+
+    kill()
+    mend_disk()
+    start([])
+    after = say("ed", "probe 1 1 at 0")
+    expect seen.all(reply => reply == in_doubt or reply == after)
   })
 }
 

@@ -6,7 +6,9 @@ import tasks
 import server/rules
 import server/saved_state
 import server/store
+import ./history { History }
 import ./past { Past }
+import ./pending { Pending }
 import ./sheet { Sheet }
 import ./square { Liquid, Units }
 import ./stroke { Effect, Stroke }
@@ -29,11 +31,16 @@ pub type State {
   pub readonly minute: Minute = 0,
 
   pub readonly past: Past = Past(),
+
+  // Counting them tells when a doubt is over, and makes every change write to the disk.
+  saves: Int = 0,
 }
 
 pub State is store.Tables
 
 pub State is saved_state.Stored {
+  fn add_to_change(_before: State, edit after: State, edit _tx: saved_state.Tx) { after.saves += 1 }
+
   // These are proved of every change that's saved, even one that's added later. They never run.
   fn rules(before: State, after: State, edit tx: saved_state.Tx) {
     proved require gains_only_whole_drops(before.sheet, after.sheet)
@@ -258,6 +265,14 @@ proof fn whole_minutes_come_off(span: Int, minutes: Int, length: Int) {
   claim (span - minutes * length).floor_div(length) == span.floor_div(length) - minutes
 }
 
+// The time in whole milliseconds, as a change has it.
+fn read_clock() -> Moment { Moment.from_ms(Clock.now().ms()) }
+
+// A stroke on its way to the disk. However its task ends, it's in doubt unless its fate is known.
+unique type Sending { id: tasks.Notify } cleanup doubt_if_pending(id)
+
+fn doubt_if_pending(id: tasks.Notify) { Pending.put_in_doubt(id, database.state().saves) }
+
 // Returns once the stroke is on disk.
 pub fn paint(stroke: Stroke) -> Effect {
   proved require stroke.is_well_formed()
@@ -266,26 +281,39 @@ pub fn paint(stroke: Stroke) -> Effect {
   claim saved_state.Database.change.calls.size <= 1
   claim if succeeds { saved_state.Database.change returned _ }
 
-  shown = Unsaved.get()
-  database.change(rules.no_caller(), (state, tx) => {
+  saved = database.state()
+  sent = max(saved.minute + max(saved.minutes_behind(read_clock()), 0), Unsaved.get())
+  sending = Sending { id: tasks.Notify.new() }
+  Pending.add(sending.id, sent)
+  effect = database.change(rules.no_caller(), (state, tx) => {
     claim if stroke.is_well_formed() {
-      (old state).sheet_at(tx.now, shown) is some(found)
-        and stroke.makes(found, state.sheet, result)
+      (old state).sheet_at(tx.now, sent) is some(found) and stroke.makes(found, state.sheet, result)
     }
 
     claim keeps_the_past(old state, state)
 
-    state.paint(tx.now, stroke, shown)
-  })
+    state.paint(tx.now, stroke, sent)
+  }) catch e {
+    if e.had_no_effect() { Pending.remove(sending.id) }
+    fail e
+  }
+
+  Pending.remove(sending.id)
+  effect
 }
+
+// The first minute that can't be shown, since a restart may find a stroke there that this lacks.
+pub fn State.first_doubted_minute(self) -> Int? { Pending.first_doubted_minute(@saves) }
 
 // Returns the mural as it is now. Any minutes that this has to work out are saved first, even on a
 // dry sheet, so that a clock set back can't take away a minute that a visitor was told.
 pub fn current() -> Frozen<State> {
-  // This is read before the change, so that no stroke that's saved after it has an earlier time.
-  now = Clock.now()
+  now = read_clock()
   shown = Unsaved.get()
-  if not database.state().is_up_to_date(now, shown) {
+  saved = database.state()
+
+  // A save ends a doubt, so then it's worth trying even if no time has passed.
+  if not saved.is_up_to_date(now, shown) or saved.first_doubted_minute() is not none {
     database.change(rules.no_caller(), (state, tx) => {
       claim is_same_painting(old state, state)
 
@@ -300,6 +328,29 @@ pub fn current() -> Frozen<State> {
   }
 
   database.state()
+}
+
+// Like `current`, but each stroke that could land in a minute that's over has either been saved,
+// failed or fallen into doubt. Returns none if it's canceled before then.
+pub fn settled() -> Frozen<State>? {
+  loop {
+    mural = current()
+
+    // No stroke can land before the saved minute.
+    if mural.minute == database.state().minute { return mural }
+    if not pending.save_ended.wait_until(() => not Pending.is_saving_before(mural.minute)) {
+      return none
+    }
+
+    if database.state().saves == mural.saves { return mural }
+  }
+}
+
+// Returns none while a stroke is in doubt.
+pub fn saved_history() -> History? {
+  if database.state().first_doubted_minute() is not none { _ = current() }
+  saved = database.state()
+  if saved.first_doubted_minute() is none { saved.past.history } else { none }
 }
 
 // Returns the sheet as it is now. This tells no minute, so a dry sheet needn't wait for a save.

@@ -28,6 +28,9 @@ const welcome: Text = """
   Type look or color to see it, or help to learn how to paint.
   """
 
+const too_busy = "Sorry: the server is too busy to look back, or is closing."
+const in_doubt = "Sorry: a stroke is in doubt, so that can't be shown yet."
+
 pub fn handle_connection(edit connection: listener.Connection) {
   // No line is painted twice.
   claim before state.paint(_) {
@@ -81,7 +84,7 @@ fn answer(request: protocol.Request) -> Text {
       mural = state.current()
       "It's minute {mural.minute}. You can look back to minute {mural.past.earliest}."
     }
-    :history => report.of_history(state.database.state().past.history)
+    :history => report.of_history(state.saved_history() else return in_doubt)
     :help => protocol.help
     :quit => "Goodbye."
   }
@@ -96,19 +99,21 @@ fn show(sight: Sight, sheet: Sheet) -> Text {
 
 fn look_back(sight: Sight, asked: When) -> Text {
   // All that it may save is the passing of time.
-  claim never uses saved_state.Store except [state.current]
+  claim never uses saved_state.Store except [state.settled]
 
   // The whole reply comes from this one state, so a stroke can't make it forget a minute midway.
-  mural = state.current()
+  mural = state.settled() else return too_busy
   minutes = asked.minutes(mural.past.earliest, mural.minute)
     else return "Sorry: you can look at minutes {mural.past.earliest} to {mural.minute}."
+
+  if mural.first_doubted_minute() is some(doubted) and minutes.any(minute => minute >= doubted) {
+    return in_doubt
+  }
 
   var parts = List<Text>()
   for minute in minutes {
     // This may work out ten hours of bleeding, and others shouldn't have to wait for that.
-    shown = cores.compute(() => show(sight, mural.recall(minute)))
-      else return "Sorry: the server is too busy to look back, or is closing."
-
+    shown = cores.compute(() => show(sight, mural.recall(minute))) else return too_busy
     parts.push("Minute {minute}:\n{shown}")
   }
 
@@ -130,7 +135,8 @@ fn paint(stroke: Stroke) -> Text {
       return "Sorry: that couldn't be saved, so nothing was painted."
     }
 
-    return "Sorry: that may not have been saved. Look before you paint it again."
+    return "Sorry: that may not have been saved. "
+      + "Wait until history answers, then look before you paint it again."
   }
 
   report.of_stroke(effect)
