@@ -802,6 +802,27 @@ test "a clock set back on a full disk takes the count no further back than the l
   })
 }
 
+test "on a full disk, the paper carries on from a clock that's set back" {
+  with_server(() => {
+    paint_fenced_drop()
+    set_disk_fault(:full)
+    move_clock(1h)
+    expect minute_told("bob") == 60
+    move_clock(-5h)
+    expect minute_told("bob") == 60
+    expect say("bob", "probe 1 1 at 59").contains("is pink, and wet with 101 units")
+    move_clock(2h)
+    expect minute_told("bob") == 180
+
+    set_disk_fault(:ok)
+    expect say("ann", "soda 1 1") == "Put soda on 1 square."
+    expect say("bob", "history").ends_with("Minute 180: 1 stroke.")
+    kill()
+    start([])
+    expect say("cy", "history").ends_with("Minute 180: 1 stroke.")
+  })
+}
+
 test "a minute that was told on a full disk stands if the clock is set back once there's room" {
   with_server(() => {
     paint_fenced_drop()
