@@ -483,7 +483,7 @@ test "each second ages the paper once, at the speed that it passed at" (runs: Ru
 type Slow = Int where 1 <= it <= 5
 type Minutes = Int where 0 <= it <= 10
 type Doublings = Int where 0 <= it <= 20  // A second, doubled this many times, is up to 12 days.
-type Sequel = nothing | look | power_cut
+type Sequel = nothing | look | power_cut | fill_disk | make_room
 data Setback { after: Minutes, size: Doublings, sequel: Sequel }
 type Setbacks = List<Setback> where it.size <= 4
 
@@ -492,17 +492,25 @@ test "setting the clock back loses two real minutes at most" (setbacks: Setbacks
     start_at_speed(speed)
     began = checkpoint().since
     soak_sheet()
-    var last_seen = 0
+    var last_seen = 0, has_filled = false
     for i, setback in setbacks {
       wait(1m * setback.after)
       move_clock(-1s * 2.pow(setback.size))
       match setback.sequel {
         :nothing => {}
         :look => last_seen = minutes_since_soaking("visitor-{i}")
+
+        // A stop may lose the minutes that couldn't be saved.
+        :power_cut if has_filled => {}
         :power_cut => {
           power_loss()
           start([])
         }
+        :fill_disk => {
+          set_disk_fault(:full, optional: true)
+          has_filled = true
+        }
+        :make_room => set_disk_fault(:ok)
       }
     }
 
@@ -838,6 +846,40 @@ test "a minute that was told on a full disk stands if the clock is set back once
     if each(false, true) { expect say("ann", "soda 1 1") == "Put soda on 1 square." }
     expect minute_told("bob") == 60
     expect say("bob", "probe 1 1 at 59") == seen
+  })
+}
+
+type Leap = Int where 2 <= it <= 40  // The store ignores a step back of just one minute.
+type Turn = forward(Leap) | back(Leap) | stroke | fill_disk | make_room
+type Turns = List<Turn> where it.size <= 10
+
+// The talking takes a few seconds in all, so only the leaps can complete a minute.
+test "while the server runs, the paper keeps the same time with room or without" (turns: Turns) {
+  with_server(() => {
+    soak_sheet()
+    var minute = 0, last_painted = 0, has_room = true
+    for turn in [Turn.fill_disk] + turns {
+      match turn {
+        :forward(minutes) => {
+          move_clock(1m * minutes)
+          minute += minutes
+        }
+        :back(minutes) => move_clock(-1m * minutes)
+        :stroke => {
+          expect say("ann", "smudge 9 9 9 9").starts_with("Smudged ") == has_room
+          if has_room { last_painted = minute }
+        }
+        :fill_disk | :make_room => {
+          has_room = turn is :make_room
+          set_disk_fault(if has_room { :ok } else { :full }, optional: true)
+          continue
+        }
+      }
+
+      expect minute_told("bob") == minute and minutes_since_soaking("bob") == minute
+      expect say("bob", "probe 1 1 at {minute / 2}").contains("with {600 - minute / 2} units")
+      expect say("bob", "history").lines().last()?.starts_with("Minute {last_painted}:") == true
+    }
   })
 }
 
