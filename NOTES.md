@@ -12,7 +12,7 @@ None.
 6. A stroke that I was told about is on the sheet, whole and once, whoever else paints and even if the server crashes.
 7. The paper ages the same whether or not anyone is looking.
 8. Looking back shows exactly what a visitor would have seen at the end of that minute, whether or not anyone looked or the server was running.
-9. The past never changes. Once I've been told the minute, the count never goes lower, and each earlier minute looks the same until it's forgotten, despite later strokes, crashes, disk failures, another speed or a clock set back. The one exception: if the clock is set back while nothing can be saved, the paper and its minute may go back as far as the last save.
+9. The past never changes. Once I've been told the minute, the count never goes lower, and each earlier minute looks the same until it's forgotten, despite later strokes, crashes, disk failures, another speed or a clock set back. The one exception: if the server stops before it has saved a minute that it told, and the clock has been set back, the paper and its minute may go back as far as the last save.
 10. Looking back never changes the painting.
 11. A smudge adds no paint and loses none: the sheet has as much acid, alkali and buffer as before, counting what has reacted.
 12. A smudge changes no square that's off its line.
@@ -35,7 +35,7 @@ None.
 - A smudge's step moves nothing if it would take the next square past 100,000 free units, if it starts on a dry square, if either square is waxed, or if it goes diagonally between two waxed squares. The finger goes on to the end anyway, and the reply just counts the steps that moved anything.
 - A smudge can push paint onto a dry square, where it stays, and diagonally past the corner of one waxed square.
 - A smudge is a stroke, even if it moves nothing. One that gets advice isn't.
-- If the clock is set back, the paper carries on from the new time. It may lose up to two real minutes of the time that the server was running, or gain up to one of its own, and a look can make a difference within that. If the clock is set forward, the paper ages by that much.
+- If the clock is set back, the paper carries on from the new time, even on a full disk. It may lose up to two real minutes of the time that the server was running, or gain up to one of its own, and a look can make a difference within that. If the clock is set forward, the paper ages by that much.
 - A minute that's told while nothing can be saved is saved by the next change that can be, even if the clock has been set back since. If the server stops before then, only the clock can bring that minute back.
 - From a stroke that "may not have been saved" until the server next saves anything or restarts, `history` is refused, and so is a look back or a replay that would show the minute in which it was sent or a later one. Advice and the range come first. A stroke that "couldn't be saved" neither begins nor ends a doubt.
 - While a stroke is in doubt, `history`, `time`, a look back and the server's own look each minute all try a save, so the doubt ends soon after the disk works.

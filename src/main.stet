@@ -47,7 +47,7 @@ fn main() {
   options = cli.read<Options>("mural")
   data: Path = options.data?.path() else "data"
   with saved_state.Store = database.open_in(data),
-      state.Unsaved = state.HighestMinute {},
+      state.Unsaved = state.UnsavedTime(),
       pending.Pending = pending.PendingStrokes() {
     database.upkeep().run(() => serve(options.listen, options.speed))
   }

@@ -797,7 +797,7 @@ test "help lists the ways to look back, and fits a terminal's width" {
 
 // ## The past never changes
 
-test "a clock set back on a full disk takes the count no further back than the last save" {
+test "a stop and a clock set back on a full disk take the count no further back than the last save" {
   with_server(() => {
     paint_for_half_an_hour()
     saved = say("bob", "replay 0 30 5")
@@ -805,8 +805,12 @@ test "a clock set back on a full disk takes the count no further back than the l
     move_clock(1h)
     expect minute_told("bob") == 90
     move_clock(-5h)
-    expect minute_told("bob") == 30
-    expect say("bob", "replay 0 30 5") == saved
+    expect minute_told("bob") == 90
+    kill()
+    set_disk_fault(:ok)
+    start([])
+    expect minute_told("cy") == 30
+    expect say("cy", "replay 0 30 5") == saved
   })
 }
 
@@ -846,6 +850,23 @@ test "a minute that was told on a full disk stands if the clock is set back once
     if each(false, true) { expect say("ann", "soda 1 1") == "Put soda on 1 square." }
     expect minute_told("bob") == 60
     expect say("bob", "probe 1 1 at 59") == seen
+  })
+}
+
+test "a small step back of the clock doesn't let strokes hurry the paper on" {
+  with_server(() => {
+    start_at_speed(60)
+    paint_fenced_drop()
+    move_clock(1_000s)
+    _ = say("bob", "time")
+    if each(false, true) { set_disk_fault(:full) }
+    move_clock(40s)
+    _ = say("bob", each("look", "time"))
+    move_clock(-30s)
+    _ = say("bob", "time")
+    set_disk_fault(:ok)
+    for _ in 0..3 { expect say("ann", "water 9 9") == "Put water on 1 square." }
+    expect 1_010 <= minute_told("bob") <= 1_041
   })
 }
 

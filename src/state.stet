@@ -1,6 +1,6 @@
 // What the server saves, and how the paper keeps up with the clock. The minutes that have passed
 // are worked out when a visitor paints or looks, and the server looks once a minute itself.
-part state_proofs
+part state_proofs, unsaved
 
 import tasks
 import server/rules
@@ -82,16 +82,11 @@ spec fn keeps_what_is_under_wax(before: Sheet, after: Sheet) -> Bool {
 
 pub const database = saved_state.Database<State>.new()
 
-// The highest minute that was shown while nothing could be saved. The next change that's saved goes
-// at least that far, in case the clock is set back before it.
-pub shared port Unsaved = HighestMinute { get, raise }
-
-pub data HighestMinute { minute: Int = 0 }
-
-fn HighestMinute.get(self) -> Int { @minute }
-fn HighestMinute.raise(edit self, minute: Int) { @minute = max(@minute, minute) }
-
 fn minute_at(speed: Speed) -> Duration { 1m / speed }
+
+fn whole_minutes(span: Duration, speed: Speed) -> Int {
+  span.micros().floor_div(minute_at(speed).micros())
+}
 
 spec fn micros_in_a_minute(speed: Speed) -> Int { 60_000_000 / speed }
 
@@ -100,15 +95,15 @@ spec fn minutes_between(from: Moment, to: Moment, speed: Speed) -> Int {
   (to.micros() - from.micros()).floor_div(micros_in_a_minute(speed))
 }
 
-// The minute that a visitor should be told at this time, if one has already seen minute `shown`.
-spec fn State.minute_due(self, now: Moment, shown: Int) -> Int {
+// The minute that the paper should be in at this time, if it's known to have reached `reached`.
+spec fn State.minute_due(self, now: Moment, reached: Int) -> Int {
   began = @minute_began else return @minute
-  max(@minute + max(minutes_between(began, now, @speed), 0), shown)
+  max(@minute + max(minutes_between(began, now, @speed), 0), reached)
 }
 
 // The sheet as a visitor should find it at this time, if nobody has painted since it was saved.
-spec fn State.sheet_at(self, now: Moment, shown: Int) -> Sheet? {
-  @sheet.after(@minute_due(now, shown) - @minute)
+spec fn State.sheet_at(self, now: Moment, reached: Int) -> Sheet? {
+  @sheet.after(@minute_due(now, reached) - @minute)
 }
 
 // Whether `now` falls in the sheet's current minute.
@@ -119,20 +114,36 @@ spec fn State.is_in_step(self, now: Moment) -> Bool {
 // This is negative if the clock has been set back.
 fn State.minutes_behind(self, now: Moment) -> Int {
   began = @minute_began else return 0
-  (now - began).micros().floor_div(minute_at(@speed).micros())
+  whole_minutes(now - began, @speed)
 }
 
-fn State.is_up_to_date(self, now: Moment, shown: Int) -> Bool {
-  claim if result { @minute_due(now, shown) == @minute }
+// The minute that a visitor would be told at this time.
+fn State.minute_now(self, now: Moment, shown: Shown?) -> Int {
+  claim result == @resumed(shown).minute_due(now, 0)
 
-  @minutes_behind(now) == 0 and shown <= @minute
+  began = @minute_began else return @minute
+  last = if shown is some(last) and @is_behind(last) {
+    last
+  } else {
+    Shown { minute: @minute, began }
+  }
+
+  last.minute + max(whole_minutes(now - last.began, @speed), 0)
+}
+
+fn State.is_up_to_date(self, now: Moment, shown: Shown?) -> Bool {
+  claim if result { @resumed(shown).minute_due(now, 0) == @minute }
+
+  @minutes_behind(now) == 0 and not (shown is some(last) and @is_behind(last))
 }
 
 // Whether the sheet can be shown as it was saved.
-fn State.is_current(self, now: Moment, shown: Int) -> Bool {
-  claim if result { @sheet_at(now, shown) == @sheet } by {
-    if @sheet.is_dry() {
-      sheet.a_dry_sheet_stays(@sheet, @minute_due(now, shown) - @minute)
+fn State.is_current(self, now: Moment, shown: Shown?) -> Bool {
+  claim if result { @resumed(shown).sheet_at(now, 0) == @sheet } by {
+    prove every wait: Int {
+      if @sheet.is_dry() { @sheet.after(wait) == @sheet }
+    } by {
+      if @sheet.is_dry() { sheet.a_dry_sheet_stays(@sheet, wait) }
     }
   }
 
@@ -151,8 +162,9 @@ fn State.pass_minutes(edit self, minutes: Int) {
 }
 
 // If the clock has been set back, the paper carries on from the new time without changing.
-fn State.catch_up(edit self, now: Moment, shown: Int = 0) {
-  claim (old self).sheet_at(now, shown) == @sheet and (old self).minute_due(now, shown) == @minute
+fn State.catch_up(edit self, now: Moment, reached: Int = 0) {
+  claim (old self).sheet_at(now, reached) == @sheet
+    and (old self).minute_due(now, reached) == @minute
   claim is_same_painting(old self, self)
   claim if old @minute_began is none { @minute_began is none } else { @is_in_step(now) }
 
@@ -165,17 +177,17 @@ fn State.catch_up(edit self, now: Moment, shown: Int = 0) {
 
   began = @minute_began else return
   minutes = @minutes_behind(now)
-  @pass_minutes(max(minutes, shown - @minute))
+  @pass_minutes(max(minutes, reached - @minute))
   @minute_began = began + minute_at(@speed) * minutes
 }
 
-fn State.paint(edit self, now: Moment, stroke: Stroke, shown: Int = 0) -> Effect {
+fn State.paint(edit self, now: Moment, stroke: Stroke, reached: Int = 0) -> Effect {
   // A stroke lands on the sheet as it is now, and doesn't age by the time that passed before it.
   claim if stroke.is_well_formed() {
-    (old self).sheet_at(now, shown) is some(found) and stroke.makes(found, @sheet, result)
+    (old self).sheet_at(now, reached) is some(found) and stroke.makes(found, @sheet, result)
   }
 
-  claim @is_in_step(now) and @minute == (old self).minute_due(now, shown)
+  claim @is_in_step(now) and @minute == (old self).minute_due(now, reached)
   claim keeps_the_past(old self, self)
 
   // It goes on record once, even if it changed nothing.
@@ -188,7 +200,7 @@ fn State.paint(edit self, now: Moment, stroke: Stroke, shown: Int = 0) -> Effect
     @minute_began == (old self).caught_up(now).minute_began
   }
 
-  @catch_up(now, shown)
+  @catch_up(now, reached)
   if @minute_began is none { @minute_began = now }
   @past.add_stroke(@minute)
   stroke.apply(edit @sheet)
@@ -265,7 +277,7 @@ proof fn whole_minutes_come_off(span: Int, minutes: Int, length: Int) {
   claim (span - minutes * length).floor_div(length) == span.floor_div(length) - minutes
 }
 
-// The time in whole milliseconds, as a change has it.
+// This is in whole milliseconds, so that it's never later than the next change's `tx.now`.
 fn read_clock() -> Moment { Moment.from_ms(Clock.now().ms()) }
 
 // A stroke on its way to the disk. However its task ends, it's in doubt unless its fate is known.
@@ -281,17 +293,20 @@ pub fn paint(stroke: Stroke) -> Effect {
   claim saved_state.Database.change.calls.size <= 1
   claim if succeeds { saved_state.Database.change returned _ }
 
-  saved = database.state()
-  sent = max(saved.minute + max(saved.minutes_behind(read_clock()), 0), Unsaved.get())
+  // It can't land before the minute in which it's sent, even if the clock is set back meanwhile.
+  shown = Unsaved.shown()
+  sent = database.state().minute_now(read_clock(), shown)
   sending = Sending { id: tasks.Notify.new() }
   Pending.add(sending.id, sent)
   effect = database.change(rules.no_caller(), (state, tx) => {
     claim if stroke.is_well_formed() {
-      (old state).sheet_at(tx.now, sent) is some(found) and stroke.makes(found, state.sheet, result)
+      (old state).resumed(shown).sheet_at(tx.now, sent) is some(found)
+        and stroke.makes(found, state.sheet, result)
     }
 
     claim keeps_the_past(old state, state)
 
+    state.resume(shown)
     state.paint(tx.now, stroke, sent)
   }) catch e {
     if e.had_no_effect() { Pending.remove(sending.id) }
@@ -309,7 +324,8 @@ pub fn State.first_doubted_minute(self) -> Int? { Pending.first_doubted_minute(@
 // dry sheet, so that a clock set back can't take away a minute that a visitor was told.
 pub fn current() -> Frozen<State> {
   now = read_clock()
-  shown = Unsaved.get()
+  _ = Unsaved.follow_clock(now)
+  shown = Unsaved.shown()
   saved = database.state()
 
   // A save ends a doubt, so then it's worth trying even if no time has passed.
@@ -317,13 +333,12 @@ pub fn current() -> Frozen<State> {
     database.change(rules.no_caller(), (state, tx) => {
       claim is_same_painting(old state, state)
 
-      state.catch_up(tx.now, shown)
+      state.resume(shown)
+      state.catch_up(tx.now)
     }) catch e {
       // Nothing is lost, since the same minutes can be worked out again.
       Log.line("can't save the passing of time: {e}")
-      unsaved = database.state().caught_up(now)
-      Unsaved.raise(unsaved.minute)
-      return Frozen.of(unsaved)
+      return Frozen.of(current_unsaved())
     }
   }
 
@@ -356,7 +371,7 @@ pub fn saved_history() -> History? {
 // Returns the sheet as it is now. This tells no minute, so a dry sheet needn't wait for a save.
 pub fn current_sheet() -> Sheet {
   saved = database.state()
-  if saved.is_current(Clock.now(), Unsaved.get()) { saved.sheet } else { current().sheet }
+  if saved.is_current(read_clock(), Unsaved.shown()) { saved.sheet } else { current().sheet }
 }
 
 // Looks at the sheet until it's canceled. If the clock is set back, there's no telling how long it

@@ -1,0 +1,60 @@
+// How far the paper has got while nothing could be saved. Each look and each change goes on from
+// there, so the paper keeps the same time as it would with room, until the server stops.
+part of state
+
+pub shared port Unsaved = UnsavedTime { follow_clock, shown, set_shown }
+
+pub type UnsavedTime { latest_reading: Moment? = none, last_shown: Shown? = none }
+
+// The paper's minute, and when that began.
+type Shown { minute: Minute, began: Moment }
+
+pub fn UnsavedTime.new() -> UnsavedTime { UnsavedTime {} }
+
+// The store's clock stands still through a step back of up to a minute. The paper has to as well,
+// or the next save would move it on. Returns whether the clock is in such a step.
+fn UnsavedTime.follow_clock(edit self, now: Moment) -> Bool {
+  if @latest_reading is some(latest) and 0s < latest - now <= 1m { return true }
+  @latest_reading = now
+  false
+}
+
+fn UnsavedTime.shown(self) -> Shown? { @last_shown }
+fn UnsavedTime.set_shown(edit self, take shown: Shown) { @last_shown = shown }
+
+// Within a minute, its beginning only moves when the clock is set back, so the earlier is the
+// newer.
+fn State.is_behind(self, shown: Shown) -> Bool {
+  began = @minute_began else return false
+  @minute < shown.minute or (@minute == shown.minute and shown.began < began)
+}
+
+fn State.resume(edit self, shown: Shown?) {
+  claim is_same_painting(old self, self)
+  claim (old self).sheet.after(@minute - old @minute) == @sheet
+  claim if shown is some(last) and old @minute_began is not none {
+    @minute == max(old @minute, last.minute)
+  } else {
+    @minute == old @minute
+  }
+
+  if shown is some(last) and @is_behind(last) {
+    @pass_minutes(last.minute - @minute)
+    @minute_began = last.began
+  }
+}
+
+fn State.resumed(self, shown: Shown?) -> State {
+  var state = copy self
+  state.resume(shown)
+  state
+}
+
+// Returns the mural as it is now without saving it, and remembers how far it has got.
+fn current_unsaved() -> State {
+  var mural = database.state().resumed(Unsaved.shown())
+  now = read_clock()
+  if not Unsaved.follow_clock(now) { mural.catch_up(now) }
+  if mural.minute_began is some(began) { Unsaved.set_shown(Shown { minute: mural.minute, began }) }
+  mural
+}
