@@ -4,24 +4,22 @@ import os
 import resource
 import socket
 import subprocess
+import threading
 import time
+from concurrent.futures import ThreadPoolExecutor
 
 PORT = int(os.environ["PORT"])
 PROBES = [f"probe {x} {y}" for y in range(1, 21) for x in range(1, 37)]
+LOOKS = ["look", "color", "probe 9 5", "time"] * 100
 HOUR = 1  # An hour on the paper takes this many seconds.
 
 
-def start(speed):
-    command = [os.environ["PROGRAM"], "--listen", f"127.0.0.1:{PORT}", "--speed", str(speed)]
+def start():
+    command = [os.environ["PROGRAM"], "--listen", f"127.0.0.1:{PORT}", "--speed", "3600"]
     # The log is dropped, since a limit on the size of files would stop it too.
     server = subprocess.Popen(command, stdout=subprocess.PIPE, stderr=subprocess.DEVNULL)
     assert server.stdout.readline().startswith(b"listening on")
     return server
-
-
-def limit_files(server, size):
-    _, hard = resource.prlimit(server.pid, resource.RLIMIT_FSIZE)
-    resource.prlimit(server.pid, resource.RLIMIT_FSIZE, (hard if size is None else size, hard))
 
 
 class Visitor:
@@ -51,21 +49,46 @@ class Visitor:
         return replies
 
 
-server = start(speed=3600)
+def paint_until(done):
+    painter = Visitor()
+    while not done.is_set():
+        assert "nothing was painted" in painter.say("soda 1 1")
+
+
+server = start()
 try:
     visitor = Visitor()
     for stroke in ["water fill 1 1 36 20", "water fill 1 1 36 20", "lemon fill 1 4 22 6"]:
         assert visitor.say(stroke).startswith("Put ")
-    limit_files(server, 0)
+    began = time.monotonic()
+    visitor.say_all(LOOKS, within=60)
+    about_as_quick = 3 * (time.monotonic() - began) + 0.5
+
+    resource.prlimit(server.pid, resource.RLIMIT_FSIZE, (0, 0))
     assert "nothing was painted" in visitor.say("soda 1 1")
 
-    time.sleep(11 * HOUR)
+    # The sheet is wet for the first ten hours.
+    for hours in [0, 1, 4, 6]:
+        time.sleep(hours * HOUR)
+        visitor.say_all(LOOKS, within=about_as_quick)
     probes = visitor.say_all(PROBES, within=2)
+
+    # Strokes that fail don't slow the looks either.
+    done = threading.Event()
+    with ThreadPoolExecutor(8) as pool:
+        painters = [pool.submit(paint_until, done) for _ in range(8)]
+        try:
+            time.sleep(0.5)
+            visitor.say_all(LOOKS, within=about_as_quick)
+        finally:
+            done.set()
+        for painter in painters:
+            painter.result()
 
     # The paper is dry by now, so a server with room has to find the same.
     server.kill()
     server.wait()
-    server = start(speed=3600)
+    server = start()
     assert Visitor().say_all(PROBES, within=60) == probes
 finally:
     server.kill()
