@@ -51,3 +51,4 @@ None.
 - A number of minutes may have as many digits as fit in a line, and means just what it says. So a huge minute is out of range, and a huge STEP gives one picture.
 - `colour` and `look color` stand for `color` in a look back too, and `replay colour` for `replay color`.
 - However old the mural, one look back takes under a second and a replay under ten, and others can paint meanwhile. Looking back, `time` and `history` work on a full disk.
+- However long the disk has been full, looks, probes and `time` are about as quick as with room. For a fifth of a second after a save fails, they don't try another.

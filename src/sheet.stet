@@ -218,8 +218,19 @@ pub spec fn Sheet.after(self, minutes: Int) -> Sheet? {
   if before.a_minute_later() returns _ { before.a_minute_later() } else { none }
 }
 
-// However long the wait, this is quick, since the wettest sheet dries in `max_water` minutes.
-pub fn Sheet.pass_minutes(edit self, minutes: Int) {
+// A wait that has been worked out already.
+pub type Wait { from: Sheet, minutes: Int, to: Sheet }
+  claim @from.after(@minutes) == @to
+
+pub fn Wait.new(take from: Sheet, minutes: Int, take to: Sheet) -> Wait {
+  proved require from.after(minutes) == to
+
+  Wait { from, minutes, to }
+}
+
+// However long the wait, this is quick, since the wettest sheet dries in `max_water` minutes. It's
+// quicker still if `known` is the same wait.
+pub fn Sheet.pass_minutes(edit self, minutes: Int, known: Frozen<Wait>? = none) {
   // A wait is just one minute after another, so what's proved of `after` holds for it.
   claim (old self).after(minutes) == self
   claim if (old self).is_dry() { self == old self }
@@ -239,6 +250,12 @@ pub fn Sheet.pass_minutes(edit self, minutes: Int) {
 
   // **Drying.** Each minute leaves the wettest bare square drier, until all of them are dry.
   claim is_no_wetter_than(self, max(square.max_water - max(minutes, 0), 0))
+
+  if known is some(wait) and wait.minutes == minutes and wait.from == self {
+    proof what_a_wait_keeps(self, minutes)
+    self = wait.to
+    return
+  }
 
   for minute in 0..minutes {
     invariant (old self).after(minute) == self  // Each turn is one step of `after`.

@@ -30,6 +30,22 @@ pub proof fn a_dry_sheet_stays(sheet: Sheet, minutes: Int) {
   if minutes > 0 { a_dry_sheet_stays(sheet, minutes - 1) }
 }
 
+// So a wait that's remembered keeps the same rules as one that's worked out afresh.
+proof fn what_a_wait_keeps(sheet: Sheet, minutes: Int) {
+  claim if sheet.after(minutes) is some(later) {
+    (if sheet.is_dry() { later == sheet })
+      and every solute: Solute { total(later.squares, solute) == total(sheet.squares, solute) }
+      and total_buffer(later.squares) == total_buffer(sheet.squares)
+      and every at, before in sheet.squares {
+        square.all_buffer(later.squares[at]) == square.all_buffer(before)
+          and if before.is_waxed { later.squares[at] == before }
+      }
+      and is_no_wetter_than(later, max(square.max_water - max(minutes, 0), 0))
+  }
+
+  if minutes > 0 { what_a_wait_keeps(sheet, minutes - 1) }
+}
+
 // **Dry squares.** A square keeps all that it holds until a minute begins with it wet, however long
 // that takes.
 pub proof fn nothing_leaves_a_dry_square(sheet: Sheet, at: Index, minutes: Int) {

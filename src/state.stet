@@ -9,7 +9,7 @@ import server/store
 import ./history { History }
 import ./past { Past }
 import ./pending { Pending }
-import ./sheet { Sheet }
+import ./sheet { Sheet, Wait }
 import ./square { Liquid, Units }
 import ./stroke { Effect, Stroke }
 
@@ -122,13 +122,13 @@ fn State.minute_now(self, now: Moment, shown: Shown?) -> Int {
   claim result == @resumed(shown).minute_due(now, 0)
 
   began = @minute_began else return @minute
-  last = if shown is some(last) and @is_behind(last) {
-    last
+  (minute, since) = if shown is some(last) and @is_behind(last) {
+    (last.minute, last.began)
   } else {
-    Shown { minute: @minute, began }
+    (@minute, began)
   }
 
-  last.minute + max(whole_minutes(now - last.began, @speed), 0)
+  minute + max(whole_minutes(now - since, @speed), 0)
 }
 
 fn State.is_up_to_date(self, now: Moment, shown: Shown?) -> Bool {
@@ -151,12 +151,12 @@ fn State.is_current(self, now: Moment, shown: Shown?) -> Bool {
 }
 
 // Ages the sheet and moves the count on together. Neither goes backward.
-fn State.pass_minutes(edit self, minutes: Int) {
+fn State.pass_minutes(edit self, minutes: Int, known: Frozen<Wait>? = none) {
   claim is_same_painting(old self, self)
 
   if minutes <= 0 { return }
   @past.end_minute(@minute, @sheet)
-  @sheet.pass_minutes(minutes)
+  @sheet.pass_minutes(minutes, known)
   @minute += minutes
   proof waiting_keeps_the_painting(old self, self)
 }
@@ -309,6 +309,7 @@ pub fn paint(stroke: Stroke) -> Effect {
     state.resume(shown)
     state.paint(tx.now, stroke, sent)
   }) catch e {
+    note_failed_save()
     if e.had_no_effect() { Pending.remove(sending.id) }
     fail e
   }
@@ -329,17 +330,18 @@ pub fn current() -> Frozen<State> {
   saved = database.state()
 
   // A save ends a doubt, so then it's worth trying even if no time has passed.
-  if not saved.is_up_to_date(now, shown) or saved.first_doubted_minute() is not none {
-    database.change(rules.no_caller(), (state, tx) => {
-      claim is_same_painting(old state, state)
+  if saved.is_up_to_date(now, shown) and saved.first_doubted_minute() is none { return saved }
+  if Unsaved.has_just_failed(now, saved.saves) { return current_unsaved() }
+  database.change(rules.no_caller(), (state, tx) => {
+    claim is_same_painting(old state, state)
 
-      state.resume(shown)
-      state.catch_up(tx.now)
-    }) catch e {
-      // Nothing is lost, since the same minutes can be worked out again.
-      Log.line("can't save the passing of time: {e}")
-      return Frozen.of(current_unsaved())
-    }
+    state.resume(shown)
+    state.catch_up(tx.now)
+  }) catch e {
+    // Nothing is lost, since the same minutes can be worked out again.
+    Log.line("can't save the passing of time: {e}")
+    note_failed_save()
+    return current_unsaved()
   }
 
   database.state()

@@ -2,12 +2,28 @@
 // there, so the paper keeps the same time as it would with room, until the server stops.
 part of state
 
-pub shared port Unsaved = UnsavedTime { follow_clock, shown, set_shown }
+// After a save fails, looks don't try another for this long. The store would make them wait.
+const rest_after_failure = 200ms
 
-pub type UnsavedTime { latest_reading: Moment? = none, last_shown: Shown? = none }
+pub shared port Unsaved = UnsavedTime {
+  follow_clock,
+  shown,
+  set_shown,
+  set_failure,
+  has_just_failed,
+}
 
-// The paper's minute, and when that began.
-type Shown { minute: Minute, began: Moment }
+pub type UnsavedTime {
+  latest_reading: Moment? = none,
+  last_shown: Shown? = none,
+  last_failure: Failure? = none,
+}
+
+// The paper's minute, when that began, and the wait that led there from the saved sheet.
+type Shown { minute: Minute, began: Moment, wait: Frozen<Wait> }
+
+// When a save failed, and how many had worked.
+type Failure { at: Moment, saves: Int }
 
 pub fn UnsavedTime.new() -> UnsavedTime { UnsavedTime {} }
 
@@ -21,6 +37,16 @@ fn UnsavedTime.follow_clock(edit self, now: Moment) -> Bool {
 
 fn UnsavedTime.shown(self) -> Shown? { @last_shown }
 fn UnsavedTime.set_shown(edit self, take shown: Shown) { @last_shown = shown }
+
+fn UnsavedTime.set_failure(edit self, failure: Failure) { @last_failure = failure }
+
+fn UnsavedTime.has_just_failed(self, now: Moment, saves: Int) -> Bool {
+  @last_failure is some(last) and last.saves == saves and 0s <= now - last.at < rest_after_failure
+}
+
+fn note_failed_save() {
+  Unsaved.set_failure(Failure { at: read_clock(), saves: database.state().saves })
+}
 
 // Within a minute, its beginning only moves when the clock is set back, so the earlier is the
 // newer.
@@ -39,7 +65,7 @@ fn State.resume(edit self, shown: Shown?) {
   }
 
   if shown is some(last) and @is_behind(last) {
-    @pass_minutes(last.minute - @minute)
+    @pass_minutes(last.minute - @minute, last.wait)
     @minute_began = last.began
   }
 }
@@ -51,10 +77,22 @@ fn State.resumed(self, shown: Shown?) -> State {
 }
 
 // Returns the mural as it is now without saving it, and remembers how far it has got.
-fn current_unsaved() -> State {
-  var mural = database.state().resumed(Unsaved.shown())
+fn current_unsaved() -> Frozen<State> {
+  saved = database.state()
+  var mural = saved.resumed(Unsaved.shown())
+  spec resumed = mural
   now = read_clock()
   if not Unsaved.follow_clock(now) { mural.catch_up(now) }
-  if mural.minute_began is some(began) { Unsaved.set_shown(Shown { minute: mural.minute, began }) }
-  mural
+  proof sheet.waits_add_up(
+    saved.sheet,
+    resumed.minute - saved.minute,
+    mural.minute - resumed.minute,
+  )
+
+  if mural.minute_began is some(began) {
+    wait = Frozen.of(Wait(saved.sheet, mural.minute - saved.minute, mural.sheet))
+    Unsaved.set_shown(Shown { minute: mural.minute, began, wait })
+  }
+
+  Frozen.of(mural)
 }
