@@ -1,0 +1,85 @@
+#!/usr/bin/env python3
+"""Times looks back on the built server while strangers flood it with theirs."""
+import asyncio
+import os
+import resource
+import subprocess
+import time
+
+PORT = int(os.environ["PORT"])
+BUSY = "Sorry: the server is too busy to look back, or is closing."
+GREETING = [
+    "buffer 7 8 7 12",
+    "buffer 7 10 12 10",
+    "buffer 12 8 12 12",
+    "buffer 17 8 17 12",
+    "water fill 1 1 36 20",
+    "lemon fill 1 4 22 6",
+    "lemon fill 1 14 22 16",
+]
+LOOK, REPLAY, SLOW_REPLAY = "look at 420", "replay 0 420 60", "replay 577 600 1"
+
+
+def start(speed):
+    command = [os.environ["PROGRAM"], "--listen", f"127.0.0.1:{PORT}", "--speed", str(speed)]
+    server = subprocess.Popen(command, stdout=subprocess.PIPE)
+    assert server.stdout.readline().startswith(b"listening on")
+    return server
+
+
+async def read_reply(reader):
+    return (await reader.readuntil(b"\n\n")).decode().removesuffix("\n\n")
+
+
+async def connect():
+    reader, writer = await asyncio.open_connection("127.0.0.1", PORT, limit=1 << 20)
+    assert (await read_reply(reader)).startswith("Welcome")
+    return reader, writer
+
+
+async def say(line):
+    """Sends a line as a new visitor, who has ten seconds to get a replay, or one for the rest."""
+    reader, writer = await connect()
+    began = time.monotonic()
+    writer.write(f"{line}\n".encode())
+    reply = await read_reply(reader)
+    took = time.monotonic() - began
+    writer.close()
+    assert took < (10 if line.startswith("replay") else 1), f"{line} took {took:.1f} s"
+    return reply
+
+
+async def abandon_replays(right):
+    for _ in range(1000):
+        _, writer = await connect()
+        writer.write(f"{SLOW_REPLAY}\n".encode())
+        writer.close()
+
+    ten_seconds = asyncio.create_task(asyncio.sleep(10))
+    assert await say(LOOK) == right[LOOK]
+    assert await say(REPLAY) in (right[REPLAY], BUSY)
+    await ten_seconds
+    assert await say(REPLAY) == right[REPLAY]
+
+
+async def main():
+    server = start(speed=1)
+    try:
+        for stroke in GREETING:
+            assert (await say(stroke)).startswith("Put ")
+        server.kill()
+        server.wait()
+        server = start(speed=3600)
+        await asyncio.sleep(10.1)  # This is ten hours on the paper.
+
+        right = {line: await say(line) for line in [LOOK, REPLAY, SLOW_REPLAY]}
+        assert [reply.count("Minute") for reply in right.values()] == [1, 8, 24]
+        await abandon_replays(right)
+    finally:
+        server.kill()
+
+
+# The server needs two files for each visitor.
+_, most_files = resource.getrlimit(resource.RLIMIT_NOFILE)
+resource.setrlimit(resource.RLIMIT_NOFILE, (most_files, most_files))
+asyncio.run(asyncio.wait_for(main(), 120))
