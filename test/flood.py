@@ -17,7 +17,8 @@ GREETING = [
     "lemon fill 1 4 22 6",
     "lemon fill 1 14 22 16",
 ]
-LOOK, REPLAY, SLOW_REPLAY = "look at 420", "replay 0 420 60", "replay 577 600 1"
+LOOK, SLOW_LOOK = "look at 420", "color at 600"
+REPLAY, SLOW_REPLAY = "replay 0 420 60", "replay 577 600 1"
 
 
 def start(speed):
@@ -37,16 +38,36 @@ async def connect():
     return reader, writer
 
 
-async def say(line):
+async def say(line, then="", closes_sending_side=False):
     """Sends a line as a new visitor, who has ten seconds to get a replay, or one for the rest."""
     reader, writer = await connect()
     began = time.monotonic()
-    writer.write(f"{line}\n".encode())
+    writer.write(f"{line}\n{then}".encode())
+    if closes_sending_side:
+        writer.write_eof()
     reply = await read_reply(reader)
     took = time.monotonic() - began
     writer.close()
     assert took < (10 if line.startswith("replay") else 1), f"{line} took {took:.1f} s"
     return reply
+
+
+async def crowd(right, line, size):
+    """Everyone is answered rightly or refused, in time. Returns how many were answered."""
+    replies = await asyncio.gather(*[say(line, closes_sending_side=i % 2) for i in range(size)])
+    assert set(replies) <= {right[line], BUSY}
+    return replies.count(right[line])
+
+
+async def look_during_replays(right):
+    replays = asyncio.create_task(crowd(right, SLOW_REPLAY, 200))
+    await asyncio.sleep(0.5)
+
+    # Not even a visitor's own next replay holds up the reply.
+    assert await say(SLOW_LOOK, then=f"{SLOW_REPLAY}\n") == right[SLOW_LOOK]
+    while not replays.done():
+        assert await say(SLOW_LOOK) == right[SLOW_LOOK]
+    assert replays.result() >= 8
 
 
 async def abandon_replays(right):
@@ -72,8 +93,11 @@ async def main():
         server = start(speed=3600)
         await asyncio.sleep(10.1)  # This is ten hours on the paper.
 
-        right = {line: await say(line) for line in [LOOK, REPLAY, SLOW_REPLAY]}
-        assert [reply.count("Minute") for reply in right.values()] == [1, 8, 24]
+        right = {line: await say(line) for line in [LOOK, SLOW_LOOK, REPLAY, SLOW_REPLAY]}
+        assert [reply.count("Minute") for reply in right.values()] == [1, 1, 8, 24]
+        assert await crowd(right, SLOW_REPLAY, 8) == 8
+        assert await crowd(right, SLOW_LOOK, 300) >= 1
+        await look_during_replays(right)
         await abandon_replays(right)
     finally:
         server.kill()
