@@ -17,6 +17,7 @@ None.
 11. A smudge adds no paint and loses none: the sheet has as much acid, alkali and buffer as before, counting what has reacted.
 12. A smudge changes no square that's off its line.
 13. However many strokes one minute has, it costs the past no more than one stroke would.
+14. Nobody's replays keep me waiting over a second for a look back.
 
 ## Other rules that a visitor would notice
 - Buffer doesn't bleed. Its water does, but the buffer clings to the square where it fell.
@@ -50,5 +51,5 @@ None.
 - A number of minutes that's missing or isn't plain digits gets advice, and so does a replay with a STEP of 0, FROM after TO or over 24 pictures. Only then is a minute that's out of range refused, with the range. That goes for TO even if no picture falls on it.
 - A number of minutes may have as many digits as fit in a line, and means just what it says. So a huge minute is out of range, and a huge STEP gives one picture.
 - `colour` and `look color` stand for `color` in a look back too, and `replay colour` for `replay color`.
-- However old the mural, one look back takes under a second and a replay under ten, and others can paint meanwhile. Looking back, `time` and `history` work on a full disk.
+- However old the mural and however many are asking, a look back is answered within a second and a replay within ten, or is refused as too busy in that time. Others can paint meanwhile. Replays alone never get a single look back refused, eight of the slowest at once are all answered, and so is a client that closes just its sending side. A slow disk can get one refused. Looking back, `time` and `history` work on a full disk.
 - However long the disk has been full, looks, probes and `time` are about as quick as with room. For a fifth of a second after a save fails, they don't try another.

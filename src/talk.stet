@@ -1,8 +1,10 @@
 // Handles one visitor's connection.
 import cores
 import net
+import tasks
 import server/listener
 import server/saved_state
+import server/slots
 import ./grid { height, width }
 import ./protocol { Sight }
 import ./report
@@ -17,10 +19,20 @@ const max_line_size = 1_024
 // The longest replay in color is some 400 KB, and is copied twice on its way out.
 const replay_memory = 1_200_000
 
+// Replays wait in a line of their own, so that they can't keep a single look waiting. The limits
+// leave time to send the reply within a second, or within ten.
+table Lane | time_limit: Duration {
+  looks    | 700ms
+  replays  | 9s
+}
+
 pub const options: listener.Options = listener.Options {
   idle_timeout: 6h,  // Visitors watch paint dry here.
   request_read_timeout: 5m,
   shutdown_timeout: 4s,
+
+  // Otherwise a newcomer would wait behind everyone who has connected to ask for a replay.
+  queues_new_callers: false,
 }
 
 const welcome: Text = """
@@ -39,8 +51,8 @@ pub fn handle_connection(edit connection: listener.Connection) {
 
   // What's done is what the latest line asks for, so a mistake can't repeat an earlier stroke.
   claim before protocol.parse(typed) { last listener.Connection.read_line returned typed }
-  claim before answer(asked) {
-    last protocol.parse returned asked and after answer(_) returned _ { protocol.parse called }
+  claim before answer(asked, _) {
+    last protocol.parse returned asked and after answer(_, _) returned _ { protocol.parse called }
   }
 
   claim before state.paint(stroke) {
@@ -64,8 +76,10 @@ pub fn handle_connection(edit connection: listener.Connection) {
       continue
     }
 
-    if request is :look_back(_, :replay(_)) { connection.reserve_memory(replay_memory) }
-    reply(edit connection, answer(request))
+    // Replies that were held back mustn't wait in line with this one.
+    if request is :look_back(_, _) { connection.flush() }
+    text = answer(request, edit connection)
+    reply(edit connection, text)
     if request is :quit { return }
   }
 }
@@ -73,13 +87,13 @@ pub fn handle_connection(edit connection: listener.Connection) {
 // An empty line ends each reply, and no reply has one inside it.
 fn reply(edit connection: listener.Connection, text: Str) { connection.send("{text}\n\n") }
 
-fn answer(request: protocol.Request) -> Text {
+fn answer(request: protocol.Request, edit connection: listener.Connection) -> Text {
   proved require if request is :paint(stroke) { stroke.is_well_formed() }
 
   match request {
     :paint(stroke) => paint(stroke)
     :look(sight) => show(sight, state.current_sheet())
-    :look_back(sight, asked) => look_back(sight, asked)
+    :look_back(sight, asked) => look_back(sight, asked, edit connection)
     :time => {
       mural = state.current()
       "It's minute {mural.minute}. You can look back to minute {mural.past.earliest}."
@@ -97,23 +111,38 @@ fn show(sight: Sight, sheet: Sheet) -> Text {
   }
 }
 
-fn look_back(sight: Sight, asked: When) -> Text {
+fn look_back(sight: Sight, asked: When, edit connection: listener.Connection) -> Text {
   // All that it may save is the passing of time.
   claim never uses saved_state.Store except [state.settled]
 
-  // The whole reply comes from this one state, so a stroke can't make it forget a minute midway.
-  mural = state.settled() else return too_busy
-  minutes = asked.minutes(mural.past.earliest, mural.minute)
-    else return "Sorry: you can look at minutes {mural.past.earliest} to {mural.minute}."
+  lane: Lane = if asked is :replay(_) { :replays } else { :looks }
+  tasks.limit_waits(lane.time_limit, () => {
+    // The whole reply comes from this one state, so a stroke can't make it forget a minute midway.
+    mural = state.settled() else return too_busy
+    minutes = asked.minutes(mural.past.earliest, mural.minute)
+      else return "Sorry: you can look at minutes {mural.past.earliest} to {mural.minute}."
 
-  if mural.first_doubted_minute() is some(doubted) and minutes.any(minute => minute >= doubted) {
-    return in_doubt
-  }
+    if mural.first_doubted_minute() is some(doubted) and minutes.any(minute => minute >= doubted) {
+      return in_doubt
+    }
 
+    // With one to a core, a single look only has to wait for one picture of a replay.
+    slots.run_when_free(lane.name, () => cores.count(), forever, () => {
+      if lane is :replays {
+        connection.reserve_memory(replay_memory) catch _ { return too_busy }
+      }
+
+      show_minutes(sight, mural, minutes) else too_busy
+    }) else too_busy
+  })
+}
+
+// Returns none if time runs out.
+fn show_minutes(sight: Sight, mural: Frozen<state.State>, minutes: [Int]) -> Text? {
   var parts = List<Text>()
   for minute in minutes {
     // This may work out ten hours of bleeding, and others shouldn't have to wait for that.
-    shown = cores.compute(() => show(sight, mural.recall(minute))) else return too_busy
+    shown = try cores.compute(() => show(sight, mural.recall(minute)))
     parts.push("Minute {minute}:\n{shown}")
   }
 

@@ -45,6 +45,7 @@ fn UnsavedTime.has_just_failed(self, now: Moment, saves: Int) -> Bool {
 }
 
 fn note_failed_save() {
+  if tasks.is_canceled() { return }  // It ran out of time, and the disk may be sound.
   Unsaved.set_failure(Failure { at: read_clock(), saves: database.state().saves })
 }
 

@@ -3,6 +3,7 @@
 import asyncio
 import os
 import resource
+import socket
 import subprocess
 import time
 
@@ -32,16 +33,11 @@ async def read_reply(reader):
     return (await reader.readuntil(b"\n\n")).decode().removesuffix("\n\n")
 
 
-async def connect():
-    reader, writer = await asyncio.open_connection("127.0.0.1", PORT, limit=1 << 20)
-    assert (await read_reply(reader)).startswith("Welcome")
-    return reader, writer
-
-
 async def say(line, then="", closes_sending_side=False):
     """Sends a line as a new visitor, who has ten seconds to get a replay, or one for the rest."""
-    reader, writer = await connect()
     began = time.monotonic()
+    reader, writer = await asyncio.open_connection("127.0.0.1", PORT, limit=1 << 20)
+    assert (await read_reply(reader)).startswith("Welcome")
     writer.write(f"{line}\n{then}".encode())
     if closes_sending_side:
         writer.write_eof()
@@ -72,9 +68,8 @@ async def look_during_replays(right):
 
 async def abandon_replays(right):
     for _ in range(1000):
-        _, writer = await connect()
-        writer.write(f"{SLOW_REPLAY}\n".encode())
-        writer.close()
+        with socket.create_connection(("127.0.0.1", PORT)) as stranger:
+            stranger.sendall(f"{SLOW_REPLAY}\n".encode())
 
     ten_seconds = asyncio.create_task(asyncio.sleep(10))
     assert await say(LOOK) == right[LOOK]
