@@ -782,6 +782,24 @@ test "a refused replay shows no picture, and advice comes before the range" {
   })
 }
 
+test "on a slow disk, a look back is refused in time, and misses no stroke that was being saved" {
+  with_server(() => {
+    paint_fenced_drop()
+    (line, limit) = each(("probe 1 1 at 0", 1s), ("replay 0 0 1", 10s))
+    _ = say("bob", "help")
+    set_disk_fault(:slow(12s))
+    is_painting = each(true, false)
+    if is_painting { _ = write_bytes("ann", "soda 1 1\n", 10ms) }
+    move_clock(1m)
+    expect write_bytes("bob", "{line}\n", limit).bytes().utf8_lossy()
+      == "Sorry: the server is too busy to look back, or is closing.\n\n"
+
+    set_disk_fault(:ok)
+    wait(30s)
+    expect say("cy", "probe 1 1 at 0").contains(if is_painting { "is purple" } else { "is pink" })
+  })
+}
+
 test "help lists the ways to look back, and fits a terminal's width" {
   with_server(() => {
     help = say("ann", "help")
