@@ -48,6 +48,7 @@ fn main() {
   data: Path = options.data?.path() else "data"
   with saved_state.Store = database.open_in(data),
       state.Unsaved = state.UnsavedTime(),
+      state.Keeper = state.Rounds {},
       pending.Pending = pending.PendingStrokes() {
     database.upkeep().run(() => serve(options.listen, options.speed))
   }

@@ -1,6 +1,6 @@
 // What the server saves, and how the paper keeps up with the clock. The minutes that have passed
 // are worked out when a visitor paints or looks, and the server looks once a minute itself.
-part state_proofs, unsaved
+part keeper, state_proofs, unsaved
 
 import tasks
 import server/rules
@@ -321,30 +321,20 @@ pub fn paint(stroke: Stroke) -> Effect {
 // The first minute that can't be shown, since a restart may find a stroke there that this lacks.
 pub fn State.first_doubted_minute(self) -> Int? { Pending.first_doubted_minute(@saves) }
 
+// Whether time has passed since the last save. A save also ends a doubt, so then one is due anyway.
+fn is_save_due() -> Bool {
+  now = read_clock()
+  _ = Unsaved.follow_clock(now)
+  saved = database.state()
+  not saved.is_up_to_date(now, Unsaved.shown()) or saved.first_doubted_minute() is not none
+}
+
 // Returns the mural as it is now. Any minutes that this has to work out are saved first, even on a
 // dry sheet, so that a clock set back can't take away a minute that a visitor was told.
 pub fn current() -> Frozen<State> {
-  now = read_clock()
-  _ = Unsaved.follow_clock(now)
-  shown = Unsaved.shown()
-  saved = database.state()
-
-  // A save ends a doubt, so then it's worth trying even if no time has passed.
-  if saved.is_up_to_date(now, shown) and saved.first_doubted_minute() is none { return saved }
-  if Unsaved.has_just_failed(now, saved.saves) { return current_unsaved() }
-  database.change(rules.no_caller(), (state, tx) => {
-    claim is_same_painting(old state, state)
-
-    state.resume(shown)
-    state.catch_up(tx.now)
-  }) catch e {
-    // Nothing is lost, since the same minutes can be worked out again.
-    Log.line("can't save the passing of time: {e}")
-    note_failed_save()
-    return current_unsaved()
-  }
-
-  database.state()
+  if not is_save_due() { return database.state() }
+  is_saved = not has_just_failed() and wait_for_round() and last_failure() is none
+  if is_saved { database.state() } else { current_unsaved() }
 }
 
 // Like `current`, but each stroke that could land in a minute that's over has either been saved,
@@ -374,15 +364,6 @@ pub fn saved_history() -> History? {
 pub fn current_sheet() -> Sheet {
   saved = database.state()
   if saved.is_current(read_clock(), Unsaved.shown()) { saved.sheet } else { current().sheet }
-}
-
-// Looks at the sheet until it's canceled. If the clock is set back, there's no telling how long it
-// has been since the last look, so this keeps that time short.
-pub fn keep_time() {
-  loop {
-    _ = current()
-    if tasks.sleep(1m) is not :woke { return }
-  }
 }
 
 // Returns once the speed is on disk. If it's there already, this works even on a full disk.

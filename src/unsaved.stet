@@ -5,13 +5,7 @@ part of state
 // After a save fails, looks don't try another for this long. The store would make them wait.
 const rest_after_failure = 200ms
 
-pub shared port Unsaved = UnsavedTime {
-  follow_clock,
-  shown,
-  set_shown,
-  set_failure,
-  has_just_failed,
-}
+pub shared port Unsaved = UnsavedTime { follow_clock, shown, set_shown, failure, set_failure }
 
 pub type UnsavedTime {
   latest_reading: Moment? = none,
@@ -38,15 +32,21 @@ fn UnsavedTime.follow_clock(edit self, now: Moment) -> Bool {
 fn UnsavedTime.shown(self) -> Shown? { @last_shown }
 fn UnsavedTime.set_shown(edit self, take shown: Shown) { @last_shown = shown }
 
+fn UnsavedTime.failure(self) -> Failure? { @last_failure }
 fn UnsavedTime.set_failure(edit self, failure: Failure) { @last_failure = failure }
 
-fn UnsavedTime.has_just_failed(self, now: Moment, saves: Int) -> Bool {
-  @last_failure is some(last) and last.saves == saves and 0s <= now - last.at < rest_after_failure
+fn note_failed_save() {
+  Unsaved.set_failure(Failure { at: read_clock(), saves: database.state().saves })
 }
 
-fn note_failed_save() {
-  if tasks.is_canceled() { return }  // It ran out of time, and the disk may be sound.
-  Unsaved.set_failure(Failure { at: read_clock(), saves: database.state().saves })
+// When a save last failed, unless one has worked since.
+fn last_failure() -> Moment? {
+  failure = try Unsaved.failure()
+  if failure.saves == database.state().saves { failure.at } else { none }
+}
+
+fn has_just_failed() -> Bool {
+  last_failure() is some(at) and 0s <= read_clock() - at < rest_after_failure
 }
 
 // Within a minute, its beginning only moves when the clock is set back, so the earlier is the
