@@ -1045,6 +1045,11 @@ test "while a stroke is in doubt, its minute and the later ones are kept back, u
       expect square.contains("is pink, and wet with 150 units")
       expect history == "Minute 0: 2 strokes."
     }
+
+    // Whichever it was, it's on the disk now.
+    power_loss()
+    start([])
+    expect (say("di", "probe 1 1 at 10"), say("di", "history")) == (square, history)
   })
 }
 

@@ -33,7 +33,7 @@ try:
     # Each stroke has a minute to itself, and the last leaves the sheet wet for ten hours.
     for stroke in ["lemon fill 1 1 9 20", "soda fill 28 1 36 20", "water fill 1 1 36 20"] * 334:
         assert say(stroke).startswith("Put ")
-        time.sleep(1 / 60)
+        time.sleep(1 / 50)
     last = int(re.findall(r"Minute (\d+): 1 stroke", say("history"))[19])
     time.sleep(10)
 
