@@ -47,9 +47,10 @@ None.
 - Minute 0 begins with the first stroke, and the count goes on, wet or dry, as the paper ages. A mural that was saved without a count keeps its sheet, and its last saved minute is minute 0. The first start on such a mural needs room on the disk, or it exits with 1 and changes nothing.
 - The past reaches back to minute 0, or, once more than 1,000 minutes have had strokes, to the 1,000th latest of those minutes. Every saved stroke counts, even one that changed nothing. Anything earlier is forgotten.
 - `history` lists the latest 20 minutes that had strokes, counts every stroke of each, and names no tool or square. A minute's number has no commas, but a count does, as in `Minute 1000: 1,000 strokes.`
-- A mural that was saved with just its latest 1,000 strokes on record keeps that past and those counts. What it had forgotten stays forgotten.
+- A mural that was saved with just its latest 1,000 strokes on record keeps that past and those counts. What it had forgotten stays forgotten. The first start on it needs room on the disk, or it exits with 1 and changes nothing.
 - A number of minutes that's missing or isn't plain digits gets advice, and so does a replay with a STEP of 0, FROM after TO or over 24 pictures. Only then is a minute that's out of range refused, with the range. That goes for TO even if no picture falls on it.
 - A number of minutes may have as many digits as fit in a line, and means just what it says. So a huge minute is out of range, and a huge STEP gives one picture.
 - `colour` and `look color` stand for `color` in a look back too, and `replay colour` for `replay color`.
-- However old the mural and however many are asking, a look back is answered within a second and a replay within ten, or is refused as too busy in that time. Others can paint meanwhile. Replays alone never get a single look back refused, eight of the slowest at once are all answered, and so is a client that closes just its sending side. A slow disk can get one refused. Looking back, `time` and `history` work on a full disk.
+- However old the mural and however many are asking, a look back is answered within a second and a replay within ten, or is refused as too busy in that time. Others can paint meanwhile. Replays alone never get a single look back refused, eight of the slowest at once are all answered, and so is a client that closes just its sending side. A slow disk can get one refused.
+- Looking back, `time` and `history` work on a full disk.
 - However long the disk has been full, looks, probes and `time` are about as quick as with room. For a fifth of a second after a save fails, they don't try another.
