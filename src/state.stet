@@ -142,8 +142,6 @@ fn State.is_current(self, now: Moment, shown: Shown?) -> Bool {
   claim if result { @resumed(shown).sheet_at(now, 0) == @sheet } by {
     prove every wait: Int {
       if @sheet.is_dry() { @sheet.after(wait) == @sheet }
-    } by {
-      if @sheet.is_dry() { sheet.a_dry_sheet_stays(@sheet, wait) }
     }
   }
 
