@@ -18,7 +18,13 @@ fn start_at_speed(speed: Speed) { start(["--listen", "127.0.0.1:8090", "--speed"
 // Sends a line on the visitor's connection, which stays open. Returns the reply without the
 // welcome or the empty line that ends it.
 fn say(visitor: Str, line: Str) -> Text {
-  received = write_bytes(visitor, "{line}\n", 10s).bytes().utf8_lossy()
+  received = scenarios
+    .write_bytes_until(visitor, "{line}\n", 10s, so_far => {
+      text = so_far.bytes().utf8_lossy()
+      text.count("\n\n") > if text.starts_with("Welcome") { 1 } else { 0 }
+    })
+    .bytes()
+    .utf8_lossy()
   if not received.starts_with("Welcome") { return received.trim_end() }
   (received.cut_text("\n\n").1 else "").trim_end()
 }
@@ -1107,6 +1113,15 @@ test "looks back that race with strokes on a failing disk show nothing that a re
     start([])
     after = say("ed", "probe 1 1 at 0")
     expect seen.all(reply => reply == in_doubt or reply == after)
+  })
+}
+
+test "a newcomer is answered even if the store is slow to refuse a save" {
+  with_server(() => {
+    put_soda_in_doubt()
+    expect say("ann", "lemon 9 9") == not_saved
+    move_clock(1m)
+    expect minute_told("bob") == 13
   })
 }
 
