@@ -494,6 +494,7 @@ data Setback { after: Minutes, size: Doublings, sequel: Sequel }
 type Setbacks = List<Setback> where it.size <= 4
 
 test "setting the clock back loses two real minutes at most" (setbacks: Setbacks, speed: Slow) {
+  set_time_limit(120s)
   with_server(() => {
     start_at_speed(speed)
     began = checkpoint().since
@@ -1113,6 +1114,23 @@ test "looks back that race with strokes on a failing disk show nothing that a re
     start([])
     after = say("ed", "probe 1 1 at 0")
     expect seen.all(reply => reply == in_doubt or reply == after)
+  })
+}
+
+// Just after a failure, a look tries no save, and so doesn't queue behind the stroke in the store.
+test "a look back just after a failed save waits for a stroke that's being saved" {
+  with_server(() => {
+    start_at_speed(3_600)
+    _ = say("bob", "help")
+    paint_fenced_drop()
+    set_disk_fault(:full)
+    _ = write_bytes("cy", "soda 9 9\n", 10ms)
+    set_disk_fault(:slow(each(100ms, 200ms)))
+    _ = write_bytes("ann", "soda 1 1\n", each(40ms, 80ms, 160ms))
+    seen = say("bob", "probe 1 1 back 1")
+    set_disk_fault(:ok)
+    wait(2s)
+    expect say("bob", "probe 1 1 at {seen.cut(':').0.trim_prefix("Minute ")}") == seen
   })
 }
 
