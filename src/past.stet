@@ -5,7 +5,7 @@ part past_proofs
 
 import server/store
 import ./history { has_minute, History, Tally }
-import ./sheet { Sheet }
+import ./sheet { Sheet, Wait }
 
 const max_painted_minutes = 1_000
 
@@ -74,12 +74,11 @@ pub fn Past.end_minute(edit self, minute: Int, sheet: Sheet) {
   if @last_kept(minute) == minute { @sheets.put(minute, sheet) }
 }
 
-// The sheet at the end of a minute that's over, and isn't forgotten.
-pub fn Past.recall(self, minute: Int) -> Sheet {
-  claim @sheet_in(minute) == result
+// The wait that leads to the end of a minute that's over, and isn't forgotten.
+pub fn Past.recall(self, minute: Int, earlier: Frozen<Wait>?) -> Wait {
+  claim @sheet_in(minute) == result.to
 
   start = @last_kept(minute)
-  var sheet = @sheets.get(start) else panic("that minute isn't on record")
-  sheet.pass_minutes(minute - start)
-  sheet
+  kept = @sheets.get(start) else panic("that minute isn't on record")
+  kept.wait(minute - start, earlier)
 }

@@ -219,13 +219,28 @@ pub spec fn Sheet.after(self, minutes: Int) -> Sheet? {
 }
 
 // A wait that has been worked out already.
-pub type Wait { from: Sheet, minutes: Int, to: Sheet }
+pub type Wait { from: Sheet, minutes: Int, pub readonly to: Sheet }
   claim @from.after(@minutes) == @to
 
 pub fn Wait.new(take from: Sheet, minutes: Int, take to: Sheet) -> Wait {
   proved require from.after(minutes) == to
 
   Wait { from, minutes, to }
+}
+
+// Works out a wait. If `earlier` is the first part of it, this goes on from there.
+pub fn Sheet.wait(self, minutes: Int, earlier: Frozen<Wait>?) -> Wait {
+  claim @after(minutes) == result.to
+
+  var (done, to) = if earlier is some(part) and 0 <= part.minutes <= minutes and part.from == self {
+    (part.minutes, part.to)
+  } else {
+    (0, self)
+  }
+
+  to.pass_minutes(minutes - done)
+  proof if minutes >= done { waits_add_up(self, done, minutes - done) }
+  Wait { from: self, minutes, to }
 }
 
 // However long the wait, this is quick, since the wettest sheet dries in `max_water` minutes. It's

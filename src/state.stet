@@ -238,13 +238,14 @@ fn State.caught_up(self, now: Moment) -> State {
   state
 }
 
-// The sheet at the end of a minute, or as it is so far in the current one.
-pub fn State.recall(self, minute: Int) -> Sheet {
+// The wait that leads to the sheet at the end of a minute, or as it is so far in the current one.
+// It can be quicker to give it the result for an earlier minute.
+pub fn State.recall(self, minute: Int, earlier: Frozen<Wait>? = none) -> Wait {
   require @past.earliest <= minute <= @minute
 
-  claim @sheet_in(minute) == result
+  claim @sheet_in(minute) == result.to
 
-  if minute == @minute { @sheet } else { @past.recall(minute) }
+  if minute == @minute { Wait(@sheet, 0, @sheet) } else { @past.recall(minute, earlier) }
 }
 
 spec fn is_same_now(a: State, b: State) -> Bool {

@@ -8,7 +8,7 @@ import server/slots
 import ./grid { height, width }
 import ./protocol { Sight }
 import ./report
-import ./sheet { Sheet }
+import ./sheet { Sheet, Wait }
 import ./state
 import ./stroke { Stroke }
 import ./view
@@ -139,10 +139,15 @@ fn look_back(sight: Sight, asked: When, edit connection: listener.Connection) ->
 
 // Returns none if time runs out.
 fn show_minutes(sight: Sight, mural: Frozen<state.State>, minutes: [Int]) -> Text? {
-  var parts = List<Text>()
+  var parts = List<Text>(), earlier: Frozen<Wait>? = none
   for minute in minutes {
     // This may work out ten hours of bleeding, and others shouldn't have to wait for that.
-    shown = try cores.compute(() => show(sight, mural.recall(minute)))
+    (wait, shown) = try cores.compute(() => {
+      recalled = Frozen.of(mural.recall(minute, earlier))
+      (recalled, show(sight, recalled.to))
+    })
+
+    earlier = wait
     parts.push("Minute {minute}:\n{shown}")
   }
 

@@ -56,7 +56,7 @@ async def crowd(right, line, size):
 
 
 async def look_during_replays(right):
-    replays = asyncio.create_task(crowd(right, SLOW_REPLAY, 200))
+    replays = asyncio.create_task(crowd(right, SLOW_REPLAY, 500))
     await asyncio.sleep(0.5)
 
     # Not even a visitor's own next replay holds up the reply.

@@ -1,5 +1,5 @@
 #!/usr/bin/env python3
-"""Times the slowest looks back on the built server, with as many sheets as it ever keeps."""
+"""Times the slowest look back, and replays from there, on a built server with 1,000 sheets kept."""
 import os
 import re
 import socket
@@ -39,12 +39,12 @@ try:
 
     # No minute is further than these from a kept sheet, unless the paper has dried in between.
     assert say(f"color at {last + 600}", within=1).startswith("Minute")
-    slowest = f"replay color {last + 577} {last + 600} 1"
-    replay = say(slowest, within=10)
+    furthest = f"replay color {last + 577} {last + 600} 1"
+    replay = say(furthest, within=10)
     assert replay.count("Minute") == 24
 
     with ThreadPoolExecutor(8) as pool:
-        replays = [pool.submit(say, slowest) for _ in range(8)]
+        replays = [pool.submit(say, furthest) for _ in range(8)]
         for _ in range(10):
             assert say("water 1 1", within=1).startswith("Put ")
         assert all(other.result() == replay for other in replays)
@@ -52,7 +52,7 @@ try:
     server.kill()
     server.wait()
     server = start()
-    assert say(slowest, within=10) == replay
+    assert say(furthest, within=10) == replay
     assert say("look at 0").startswith("Sorry: you can look at minutes")
 finally:
     server.kill()
