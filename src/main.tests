@@ -590,6 +590,22 @@ test "a dry sheet that nobody looks at keeps count when the clock is set back" {
   })
 }
 
+test "a clock that's briefly a year ahead dries the painting for good, and leaves its past" {
+  with_server(() => {
+    paint_fenced_drop()
+    move_clock(10m)
+    move_clock(24h * 365)
+    expect say("bob", "time") == "It's minute 525610. You can look back to minute 0."
+    move_clock(-24h * 365)
+    expect minute_told("bob") == 525_610
+    expect say("bob", "probe 1 1")
+      .starts_with("Square 1 1 is pink, and dry, so nothing can leave it.")
+    expect say("bob", "probe 1 1 at 10").contains("is pink, and wet with 150 units")
+    move_clock(5m)
+    expect minute_told("bob") == 525_615
+  })
+}
+
 // ## The record of strokes
 
 test "a new sheet has no history, and a stroke that isn't saved gives it none" {
@@ -776,6 +792,20 @@ test "a replay is one look back after another, in one reply" {
   })
 }
 
+test "a replay matches the single looks back, whether or not strokes fall between its pictures" {
+  with_server(() => {
+    paint_fenced_drop()
+    move_clock(200m)
+    expect say("ann", "smudge 1 1 1 1") == "Smudged paint onto 0 squares."
+    move_clock(100m)
+    expect say("ann", "soda 1 1") == "Put soda on 1 square."
+    move_clock(100m)
+    pictures = List.filled_by(7, i => say("bob", "look at {100 + 50 * i}"))
+    expect pictures.map(picture => "{picture.lines()[2][4..5]}").join("") == "PPPP..."
+    expect say("bob", "replay 100 400 50") == pictures.join("\n")
+  })
+}
+
 test "a refused replay shows no picture, and advice comes before the range" {
   with_server(() => {
     paint_for_half_an_hour()
@@ -857,6 +887,26 @@ test "on a full disk, the paper carries on from a clock that's set back" {
     kill()
     start([])
     expect say("cy", "history").ends_with("Minute 180: 1 stroke.")
+  })
+}
+
+test "on a full disk, a dry sheet keeps count when the clock is set back" {
+  with_server(() => {
+    paint_fenced_drop()
+    move_clock(700m)
+    expect minute_told("bob") == 700
+    set_disk_fault(:full)
+    move_clock(1h)
+    expect minute_told("bob") == 760
+    move_clock(-50h)
+    _ = say("bob", "look")
+    expect minute_told("bob") == 760
+    move_clock(1h)
+    expect minute_told("bob") == 820
+
+    set_disk_fault(:ok)
+    expect say("ann", "soda 1 1") == "Put soda on 1 square."
+    expect say("bob", "history") == "Minute 0: 2 strokes.\nMinute 820: 1 stroke."
   })
 }
 
@@ -1057,6 +1107,47 @@ test "while a stroke is in doubt, its minute and the later ones are kept back, u
     power_loss()
     start([])
     expect (say("di", "probe 1 1 at 10"), say("di", "history")) == (square, history)
+  })
+}
+
+test "a clock set back during a doubt neither ends it nor loses a minute" {
+  with_server(() => {
+    put_soda_in_doubt()
+    expect minute_told("bob") == 12
+    move_clock(-5h)
+    expect minute_told("bob") == 12
+    expect say("bob", "probe 1 1 at 10") == in_doubt
+    expect say("bob", "probe 1 1 at 9").contains("is pink, and wet with 151 units")
+    move_clock(3m)
+    expect minute_told("bob") == 15
+
+    mend_disk()
+    wait(1s)
+    for visitor in ["bob", "cy"] {
+      expect say(visitor, "history") == "Minute 0: 2 strokes."
+      expect say(visitor, "probe 1 1 at 10").contains("is pink, and wet with 150 units")
+      expect minute_told(visitor) == 15
+      kill()
+      start([])
+    }
+  })
+}
+
+test "a second doubt keeps back just its own minutes, and not those of one that has ended" {
+  with_server(() => {
+    put_soda_in_doubt()
+    mend_disk()
+    wait(1s)
+    expect say("bob", "history") == "Minute 0: 2 strokes."
+
+    move_clock(8m)
+    break_disk()
+    expect say("ann", "soda 1 1") == may_not_be_saved
+    move_clock(2m)
+    expect minute_told("bob") == 22
+    expect say("bob", "probe 1 1 at 10").contains("is pink, and wet with 150 units")
+    expect say("bob", "probe 1 1 at 19").contains("is pink, and wet with 141 units")
+    expect say("bob", "probe 1 1 at 20") == in_doubt and say("bob", "history") == in_doubt
   })
 }
 
