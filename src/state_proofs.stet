@@ -1,7 +1,9 @@
-// What a change may do to the past. Each change claims `keeps_the_past` or `is_same_painting` for
-// itself, since the prover can't follow `Sheet.after` from `State.rules`, so a new one has to too.
-// None of this is in the built program.
+// Why the past never changes, and why a look leaves no trace. None of this is in the built program.
 part of state
+
+// ## What a change may do to the past
+// Each change claims `keeps_the_past` or `is_same_painting` for itself, since the prover can't
+// follow `Sheet.after` from `State.rules`, so a new one has to too.
 
 // Whether the record of the past leads up to the sheet.
 spec fn State.is_valid(self) -> Bool { @past.leads_to(@minute, @sheet) }
@@ -54,4 +56,34 @@ proof fn waiting_keeps_the_painting(before: State, after: State) {
       }
     }
   }
+}
+
+// ## What a look may do to the future
+
+spec fn is_same_now(a: State, b: State) -> Bool {
+  (a.sheet, a.minute_began, a.speed, a.minute) == (b.sheet, b.minute_began, b.speed, b.minute)
+}
+
+// **Looking.** A look leaves no trace in what any later visit finds, and so no number of looks
+// does.
+pub proof fn a_look_changes_nothing(state: State, look: Moment, later: Moment) {
+  require look <= later, if state.minute_began is some(began) { began <= look }
+
+  claim is_same_now(state.caught_up(look).caught_up(later), state.caught_up(later))
+
+  if state.minute_began is some(began) and state.caught_up(look).minute_began is some(moved) {
+    first = minutes_between(began, look, state.speed)
+    second = minutes_between(moved, later, state.speed)
+    whole_minutes_come_off(later.micros() - began.micros(), first, micros_in_a_minute(state.speed))
+
+    // The look splits the wait in two, and no minute is lost or counted twice.
+    prove minutes_between(began, later, state.speed) == first + second
+    sheet.waits_add_up(state.sheet, first, second)
+  }
+}
+
+proof fn whole_minutes_come_off(span: Int, minutes: Int, length: Int) {
+  require length > 0
+
+  claim (span - minutes * length).floor_div(length) == span.floor_div(length) - minutes
 }

@@ -1,0 +1,134 @@
+// How the paper keeps up with the clock. The minutes that have passed are worked out when a visitor
+// paints or looks, and the server looks once a minute itself. Nothing here reads the real clock.
+part of state
+
+fn minute_at(speed: Speed) -> Duration { 1m / speed }
+
+fn whole_minutes(span: Duration, speed: Speed) -> Int {
+  span.micros().floor_div(minute_at(speed).micros())
+}
+
+spec fn micros_in_a_minute(speed: Speed) -> Int { 60_000_000 / speed }
+
+// The whole minutes that pass on the paper between two times.
+spec fn minutes_between(from: Moment, to: Moment, speed: Speed) -> Int {
+  (to.micros() - from.micros()).floor_div(micros_in_a_minute(speed))
+}
+
+// The minute that the paper should be in at this time, if it's known to have reached `reached`.
+spec fn State.minute_due(self, now: Moment, reached: Int) -> Int {
+  began = @minute_began else return @minute
+  max(@minute + max(minutes_between(began, now, @speed), 0), reached)
+}
+
+// The sheet as a visitor should find it at this time, if nobody has painted since it was saved.
+spec fn State.sheet_at(self, now: Moment, reached: Int) -> Sheet? {
+  @sheet.after(@minute_due(now, reached) - @minute)
+}
+
+// Whether `now` falls in the sheet's current minute.
+spec fn State.is_in_step(self, now: Moment) -> Bool {
+  @minute_began is some(began) and minutes_between(began, now, @speed) == 0
+}
+
+// This is negative if the clock has been set back.
+fn State.minutes_behind(self, now: Moment) -> Int {
+  began = @minute_began else return 0
+  whole_minutes(now - began, @speed)
+}
+
+// The minute that a visitor would be told at this time.
+fn State.minute_now(self, now: Moment, shown: Shown?) -> Int {
+  claim result == @resumed(shown).minute_due(now, 0)
+
+  began = @minute_began else return @minute
+  (minute, since) = if shown is some(last) and @is_behind(last) {
+    (last.minute, last.began)
+  } else {
+    (@minute, began)
+  }
+
+  minute + max(whole_minutes(now - since, @speed), 0)
+}
+
+fn State.is_up_to_date(self, now: Moment, shown: Shown?) -> Bool {
+  claim if result { @resumed(shown).minute_due(now, 0) == @minute }
+
+  @minutes_behind(now) == 0 and not (shown is some(last) and @is_behind(last))
+}
+
+// Whether the sheet can be shown as it was saved.
+fn State.is_current(self, now: Moment, shown: Shown?) -> Bool {
+  claim if result { @resumed(shown).sheet_at(now, 0) == @sheet } by {
+    prove every wait: Int {
+      if @sheet.is_dry() { @sheet.after(wait) == @sheet }
+    }
+  }
+
+  @sheet.is_dry() or @is_up_to_date(now, shown)
+}
+
+// Ages the sheet and moves the count on together. Neither goes backward.
+fn State.pass_minutes(edit self, minutes: Int, known: Frozen<Wait>? = none) {
+  claim is_same_painting(old self, self)
+
+  if minutes <= 0 { return }
+  @past.end_minute(@minute, @sheet)
+  @sheet.pass_minutes(minutes, known)
+  @minute += minutes
+  proof waiting_keeps_the_painting(old self, self)
+}
+
+// If the clock has been set back, the paper carries on from the new time without changing.
+fn State.catch_up(edit self, now: Moment, reached: Int = 0) {
+  claim (old self).sheet_at(now, reached) == @sheet
+    and (old self).minute_due(now, reached) == @minute
+  claim is_same_painting(old self, self)
+  claim if old @minute_began is none { @minute_began is none } else { @is_in_step(now) }
+
+  // What's left over of a minute counts toward the next.
+  claim if old @minute_began is some(before) and before <= now {
+    @minute_began is some(after)
+      and after.micros() - before.micros()
+        == minutes_between(before, now, @speed) * micros_in_a_minute(@speed)
+  }
+
+  began = @minute_began else return
+  minutes = @minutes_behind(now)
+  @pass_minutes(max(minutes, reached - @minute))
+  @minute_began = began + minute_at(@speed) * minutes
+}
+
+// How long a part of the paper's minute takes at another speed.
+fn rescaled(part: Duration, from: Speed, to: Speed) -> Duration {
+  require 0s <= part < minute_at(from)
+
+  claim 0s <= result < minute_at(to)
+
+  // It's the same share of a minute, rounded down to a microsecond.
+  claim result.micros() == part.micros() * micros_in_a_minute(to) / micros_in_a_minute(from)
+
+  part * minute_at(to).micros() / minute_at(from).micros()
+}
+
+fn State.set_speed(edit self, now: Moment, speed: Speed) {
+  // **Speed.** The time until now counts at the old speed.
+  claim @speed == speed and (old self).sheet_at(now, 0) == @sheet
+  claim if old @minute_began is none { @minute_began is none } else { @is_in_step(now) }
+  claim is_same_painting(old self, self) and @minute == (old self).minute_due(now, 0)
+
+  // A minute that was half over still is.
+  claim if (old self).caught_up(now).minute_began is some(before) {
+    @minute_began == now - rescaled(now - before, old @speed, speed)
+  }
+
+  @catch_up(now)
+  if @minute_began is some(began) { @minute_began = now - rescaled(now - began, @speed, speed) }
+  @speed = speed
+}
+
+fn State.caught_up(self, now: Moment) -> State {
+  var state = copy self
+  state.catch_up(now)
+  state
+}
