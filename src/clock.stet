@@ -2,10 +2,11 @@
 // paints or looks, and the server looks once a minute itself. Nothing here reads the real clock.
 part of state
 
-fn minute_at(speed: Speed) -> Duration { 1m / speed }
+// How long one of the paper's minutes takes in real time.
+fn minute_length(speed: Speed) -> Duration { 1m / speed }
 
 fn whole_minutes(span: Duration, speed: Speed) -> Int {
-  span.micros().floor_div(minute_at(speed).micros())
+  span.micros().floor_div(minute_length(speed).micros())
 }
 
 spec fn micros_in_a_minute(speed: Speed) -> Int { 60_000_000 / speed }
@@ -22,50 +23,19 @@ spec fn State.minute_due(self, now: Moment, reached: Int) -> Int {
 }
 
 // The sheet as a visitor should find it at this time, if nobody has painted since it was saved.
-spec fn State.sheet_at(self, now: Moment, reached: Int) -> Sheet? {
+spec fn State.sheet_due(self, now: Moment, reached: Int) -> Sheet? {
   @sheet.after(@minute_due(now, reached) - @minute)
 }
 
 // Whether `now` falls in the sheet's current minute.
-spec fn State.is_in_step(self, now: Moment) -> Bool {
+spec fn State.minute_includes(self, now: Moment) -> Bool {
   @minute_began is some(began) and minutes_between(began, now, @speed) == 0
 }
 
-// This is negative if the clock has been set back.
-fn State.minutes_behind(self, now: Moment) -> Int {
+// The whole minutes since the sheet's current one began. It's negative if the clock was set back.
+fn State.minutes_elapsed(self, now: Moment) -> Int {
   began = @minute_began else return 0
   whole_minutes(now - began, @speed)
-}
-
-// The minute that a visitor would be told at this time.
-fn State.minute_now(self, now: Moment, shown: Shown?) -> Int {
-  claim result == @resumed(shown).minute_due(now, 0)
-
-  began = @minute_began else return @minute
-  (minute, since) = if shown is some(last) and @is_behind(last) {
-    (last.minute, last.began)
-  } else {
-    (@minute, began)
-  }
-
-  minute + max(whole_minutes(now - since, @speed), 0)
-}
-
-fn State.is_up_to_date(self, now: Moment, shown: Shown?) -> Bool {
-  claim if result { @resumed(shown).minute_due(now, 0) == @minute }
-
-  @minutes_behind(now) == 0 and not (shown is some(last) and @is_behind(last))
-}
-
-// Whether the sheet can be shown as it was saved.
-fn State.is_current(self, now: Moment, shown: Shown?) -> Bool {
-  claim if result { @resumed(shown).sheet_at(now, 0) == @sheet } by {
-    prove every wait: Int {
-      if @sheet.is_dry() { @sheet.after(wait) == @sheet }
-    }
-  }
-
-  @sheet.is_dry() or @is_up_to_date(now, shown)
 }
 
 // Ages the sheet and moves the count on together. Neither goes backward.
@@ -81,10 +51,10 @@ fn State.pass_minutes(edit self, minutes: Int, known: Frozen<Wait>? = none) {
 
 // If the clock has been set back, the paper carries on from the new time without changing.
 fn State.catch_up(edit self, now: Moment, reached: Int = 0) {
-  claim (old self).sheet_at(now, reached) == @sheet
+  claim (old self).sheet_due(now, reached) == @sheet
     and (old self).minute_due(now, reached) == @minute
   claim is_same_painting(old self, self)
-  claim if old @minute_began is none { @minute_began is none } else { @is_in_step(now) }
+  claim if old @minute_began is none { @minute_began is none } else { @minute_includes(now) }
 
   // What's left over of a minute counts toward the next.
   claim if old @minute_began is some(before) and before <= now {
@@ -94,27 +64,27 @@ fn State.catch_up(edit self, now: Moment, reached: Int = 0) {
   }
 
   began = @minute_began else return
-  minutes = @minutes_behind(now)
+  minutes = @minutes_elapsed(now)
   @pass_minutes(max(minutes, reached - @minute))
-  @minute_began = began + minute_at(@speed) * minutes
+  @minute_began = began + minute_length(@speed) * minutes
 }
 
 // How long a part of the paper's minute takes at another speed.
 fn rescaled(part: Duration, from: Speed, to: Speed) -> Duration {
-  require 0s <= part < minute_at(from)
+  require 0s <= part < minute_length(from)
 
-  claim 0s <= result < minute_at(to)
+  claim 0s <= result < minute_length(to)
 
   // It's the same share of a minute, rounded down to a microsecond.
   claim result.micros() == part.micros() * micros_in_a_minute(to) / micros_in_a_minute(from)
 
-  part * minute_at(to).micros() / minute_at(from).micros()
+  part * minute_length(to).micros() / minute_length(from).micros()
 }
 
 fn State.set_speed(edit self, now: Moment, speed: Speed) {
   // **Speed.** The time until now counts at the old speed.
-  claim @speed == speed and (old self).sheet_at(now, 0) == @sheet
-  claim if old @minute_began is none { @minute_began is none } else { @is_in_step(now) }
+  claim @speed == speed and (old self).sheet_due(now, 0) == @sheet
+  claim if old @minute_began is none { @minute_began is none } else { @minute_includes(now) }
   claim is_same_painting(old self, self) and @minute == (old self).minute_due(now, 0)
 
   // A minute that was half over still is.

@@ -47,11 +47,11 @@ pub fn keep_time() {
 
 // Returns whether it was saved.
 fn save_time() -> Bool {
-  shown = Unsaved.shown()
+  progress = Unsaved.progress()
   database.change(rules.no_caller(), (state, tx) => {
     claim is_same_painting(old state, state)
 
-    state.resume(shown)
+    state.resume(progress)
     state.catch_up(tx.now)
   }) catch e {
     // Nothing is lost, since the same minutes can be worked out again.

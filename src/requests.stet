@@ -18,19 +18,19 @@ pub fn paint(stroke: Stroke) -> Effect {
   claim if succeeds { saved_state.Database.change returned _ }
 
   // It can't land before the minute in which it's sent, even if the clock is set back meanwhile.
-  shown = Unsaved.shown()
-  sent = database.state().minute_now(read_clock(), shown)
+  progress = Unsaved.progress()
+  sent = database.state().latest_minute(read_clock(), progress)
   sending = Sending { id: tasks.Notify.new() }
   Pending.add(sending.id, sent)
   effect = database.change(rules.no_caller(), (state, tx) => {
     claim if stroke.is_well_formed() {
-      (old state).resumed(shown).sheet_at(tx.now, sent) is some(found)
+      (old state).resumed(progress).sheet_due(tx.now, sent) is some(found)
         and stroke.makes(found, state.sheet, result)
     }
 
     claim keeps_the_past(old state, state)
 
-    state.resume(shown)
+    state.resume(progress)
     state.paint(tx.now, stroke, sent)
   }) catch e {
     note_failed_save()
@@ -50,7 +50,7 @@ fn is_save_due() -> Bool {
   now = read_clock()
   _ = Unsaved.follow_clock(now)
   saved = database.state()
-  not saved.is_up_to_date(now, Unsaved.shown()) or saved.first_doubted_minute() is not none
+  not saved.has_latest_minute(now, Unsaved.progress()) or saved.first_doubted_minute() is not none
 }
 
 // Returns the mural as it is now. Any minutes that this has to work out are saved first, even on a
@@ -87,7 +87,11 @@ pub fn saved_history() -> History? {
 // Returns the sheet as it is now. This tells no minute, so a dry sheet needn't wait for a save.
 pub fn current_sheet() -> Sheet {
   saved = database.state()
-  if saved.is_current(read_clock(), Unsaved.shown()) { saved.sheet } else { current().sheet }
+  if saved.has_latest_sheet(read_clock(), Unsaved.progress()) {
+    saved.sheet
+  } else {
+    current().sheet
+  }
 }
 
 // Returns once the speed is on disk. If it's there already, this works even on a full disk.

@@ -52,7 +52,7 @@ pub State is saved_state.Stored {
     proved require if after.minute_began is none {
       before.minute_began is none and after.sheet == before.sheet
     } else {
-      after.is_in_step(tx.now)
+      after.minute_includes(tx.now)
     }
 
     proved require after.minute >= before.minute
@@ -84,10 +84,10 @@ pub const database = saved_state.Database<State>.new()
 fn State.paint(edit self, now: Moment, stroke: Stroke, reached: Int = 0) -> Effect {
   // A stroke lands on the sheet as it is now, and doesn't age by the time that passed before it.
   claim if stroke.is_well_formed() {
-    (old self).sheet_at(now, reached) is some(found) and stroke.makes(found, @sheet, result)
+    (old self).sheet_due(now, reached) is some(found) and stroke.makes(found, @sheet, result)
   }
 
-  claim @is_in_step(now) and @minute == (old self).minute_due(now, reached)
+  claim @minute_includes(now) and @minute == (old self).minute_due(now, reached)
   claim keeps_the_past(old self, self)
 
   // It goes on record once, even if it changed nothing.

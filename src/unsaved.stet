@@ -5,16 +5,17 @@ part of state
 // After a save fails, looks don't try another for this long. The store would make them wait.
 const rest_after_failure = 200ms
 
-pub shared port Unsaved = UnsavedTime { follow_clock, shown, set_shown, failure, set_failure }
+pub shared port Unsaved = UnsavedTime { follow_clock, progress, set_progress, failure, set_failure }
 
 pub type UnsavedTime {
   latest_reading: Moment? = none,
-  last_shown: Shown? = none,
+  last_progress: Progress? = none,
   last_failure: Failure? = none,
 }
 
-// The paper's minute, when that began, and the wait that led there from the saved sheet.
-type Shown { minute: Minute, began: Moment, wait: Frozen<Wait> }
+// The latest minute that was worked out and couldn't be saved, when it began, and the wait that led
+// there from the saved sheet. Nobody need have been shown it, since the keeper works it out too.
+type Progress { minute: Minute, began: Moment, wait: Frozen<Wait> }
 
 // When a save failed, and how many had worked.
 type Failure { at: Moment, saves: Int }
@@ -29,8 +30,8 @@ fn UnsavedTime.follow_clock(edit self, now: Moment) -> Bool {
   false
 }
 
-fn UnsavedTime.shown(self) -> Shown? { @last_shown }
-fn UnsavedTime.set_shown(edit self, take shown: Shown) { @last_shown = shown }
+fn UnsavedTime.progress(self) -> Progress? { @last_progress }
+fn UnsavedTime.set_progress(edit self, take progress: Progress) { @last_progress = progress }
 
 fn UnsavedTime.failure(self) -> Failure? { @last_failure }
 fn UnsavedTime.set_failure(edit self, failure: Failure) { @last_failure = failure }
@@ -51,36 +52,68 @@ fn has_just_failed() -> Bool {
 
 // Within a minute, its beginning only moves when the clock is set back, so the earlier is the
 // newer.
-fn State.is_behind(self, shown: Shown) -> Bool {
-  began = @minute_began else return false
-  @minute < shown.minute or (@minute == shown.minute and shown.began < began)
+fn Progress.is_ahead_of(self, saved: State) -> Bool {
+  began = saved.minute_began else return false
+  @minute > saved.minute or (@minute == saved.minute and @began < began)
 }
 
-fn State.resume(edit self, shown: Shown?) {
+fn State.resume(edit self, progress: Progress?) {
   claim is_same_painting(old self, self)
   claim (old self).sheet.after(@minute - old @minute) == @sheet
-  claim if shown is some(last) and old @minute_began is not none {
+  claim if progress is some(last) and old @minute_began is not none {
     @minute == max(old @minute, last.minute)
   } else {
     @minute == old @minute
   }
 
-  if shown is some(last) and @is_behind(last) {
+  if progress is some(last) and last.is_ahead_of(self) {
     @pass_minutes(last.minute - @minute, last.wait)
     @minute_began = last.began
   }
 }
 
-fn State.resumed(self, shown: Shown?) -> State {
+fn State.resumed(self, progress: Progress?) -> State {
   var state = copy self
-  state.resume(shown)
+  state.resume(progress)
   state
+}
+
+// The minute that a visitor would be told at this time.
+fn State.latest_minute(self, now: Moment, progress: Progress?) -> Int {
+  claim result == @resumed(progress).minute_due(now, 0)
+
+  began = @minute_began else return @minute
+  (minute, since) = if progress is some(last) and last.is_ahead_of(self) {
+    (last.minute, last.began)
+  } else {
+    (@minute, began)
+  }
+
+  minute + max(whole_minutes(now - since, @speed), 0)
+}
+
+// Whether a visitor can be told the minute as it was saved.
+fn State.has_latest_minute(self, now: Moment, progress: Progress?) -> Bool {
+  claim if result { @resumed(progress).minute_due(now, 0) == @minute }
+
+  @minutes_elapsed(now) == 0 and not (progress is some(last) and last.is_ahead_of(self))
+}
+
+// Whether a visitor can be shown the sheet as it was saved. A dry one can be, however old it is.
+fn State.has_latest_sheet(self, now: Moment, progress: Progress?) -> Bool {
+  claim if result { @resumed(progress).sheet_due(now, 0) == @sheet } by {
+    prove every wait: Int {
+      if @sheet.is_dry() { @sheet.after(wait) == @sheet }
+    }
+  }
+
+  @sheet.is_dry() or @has_latest_minute(now, progress)
 }
 
 // Returns the mural as it is now without saving it, and remembers how far it has got.
 fn current_unsaved() -> Frozen<State> {
   saved = database.state()
-  var mural = saved.resumed(Unsaved.shown())
+  var mural = saved.resumed(Unsaved.progress())
   spec resumed = mural
   now = read_clock()
   if not Unsaved.follow_clock(now) { mural.catch_up(now) }
@@ -92,7 +125,7 @@ fn current_unsaved() -> Frozen<State> {
 
   if mural.minute_began is some(began) {
     wait = Frozen.of(Wait(saved.sheet, mural.minute - saved.minute, mural.sheet))
-    Unsaved.set_shown(Shown { minute: mural.minute, began, wait })
+    Unsaved.set_progress(Progress { minute: mural.minute, began, wait })
   }
 
   Frozen.of(mural)
