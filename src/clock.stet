@@ -16,16 +16,14 @@ spec fn minutes_between(from: Moment, to: Moment, speed: Speed) -> Int {
   (to.micros() - from.micros()).floor_div(micros_in_a_minute(speed))
 }
 
-// The minute that the paper should be in at this time, if it's known to have reached `reached`.
-spec fn State.minute_due(self, now: Moment, reached: Int) -> Int {
+// The minute that the paper should be in at this time.
+spec fn State.minute_due(self, now: Moment) -> Int {
   began = @minute_began else return @minute
-  max(@minute + max(minutes_between(began, now, @speed), 0), reached)
+  @minute + max(minutes_between(began, now, @speed), 0)
 }
 
 // The sheet as a visitor should find it at this time, if nobody has painted since it was saved.
-spec fn State.sheet_due(self, now: Moment, reached: Int) -> Sheet? {
-  @sheet.after(@minute_due(now, reached) - @minute)
-}
+spec fn State.sheet_due(self, now: Moment) -> Sheet? { @sheet.after(@minute_due(now) - @minute) }
 
 // Whether `now` falls in the sheet's current minute.
 spec fn State.minute_includes(self, now: Moment) -> Bool {
@@ -50,9 +48,8 @@ fn State.pass_minutes(edit self, minutes: Int, known: Frozen<Wait>? = none) {
 }
 
 // If the clock has been set back, the paper carries on from the new time without changing.
-fn State.catch_up(edit self, now: Moment, reached: Int = 0) {
-  claim (old self).sheet_due(now, reached) == @sheet
-    and (old self).minute_due(now, reached) == @minute
+fn State.catch_up(edit self, now: Moment) {
+  claim (old self).sheet_due(now) == @sheet and (old self).minute_due(now) == @minute
   claim is_same_painting(old self, self)
   claim if old @minute_began is none { @minute_began is none } else { @minute_includes(now) }
 
@@ -65,7 +62,7 @@ fn State.catch_up(edit self, now: Moment, reached: Int = 0) {
 
   began = @minute_began else return
   minutes = @minutes_elapsed(now)
-  @pass_minutes(max(minutes, reached - @minute))
+  @pass_minutes(minutes)
   @minute_began = began + minute_length(@speed) * minutes
 }
 
@@ -83,9 +80,9 @@ fn rescaled(part: Duration, from: Speed, to: Speed) -> Duration {
 
 fn State.set_speed(edit self, now: Moment, speed: Speed) {
   // **Speed.** The time until now counts at the old speed.
-  claim @speed == speed and (old self).sheet_due(now, 0) == @sheet
+  claim @speed == speed and (old self).sheet_due(now) == @sheet
   claim if old @minute_began is none { @minute_began is none } else { @minute_includes(now) }
-  claim is_same_painting(old self, self) and @minute == (old self).minute_due(now, 0)
+  claim is_same_painting(old self, self) and @minute == (old self).minute_due(now)
 
   // A minute that was half over still is.
   claim if (old self).caught_up(now).minute_began is some(before) {

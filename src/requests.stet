@@ -17,14 +17,13 @@ pub fn paint(stroke: Stroke) -> Effect {
   claim saved_state.Database.change.calls.size <= 1
   claim if succeeds { saved_state.Database.change returned _ }
 
-  // It can't land before the minute in which it's sent, even if the clock is set back meanwhile.
   progress = Unsaved.progress()
   sent = database.state().latest_minute(read_clock(), progress)
   sending = Sending { id: tasks.Notify.new() }
   Pending.add(sending.id, sent)
   effect = database.change(rules.no_caller(), (state, tx) => {
     claim if stroke.is_well_formed() {
-      (old state).resumed(progress).sheet_due(tx.now, sent) is some(found)
+      (old state).resumed(progress).landing_sheet(tx.now, sent) is some(found)
         and stroke.makes(found, state.sheet, result)
     }
 

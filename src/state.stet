@@ -81,14 +81,25 @@ spec fn keeps_what_is_under_wax(before: Sheet, after: Sheet) -> Bool {
 
 pub const database = saved_state.Database<State>.new()
 
-fn State.paint(edit self, now: Moment, stroke: Stroke, reached: Int = 0) -> Effect {
+// A stroke can't land before the minute in which it was sent, even if the clock is set back while
+// it waits its turn. The first stroke starts the count.
+spec fn State.landing_minute(self, now: Moment, sent: Int) -> Int {
+  if @minute_began is none { @minute } else { max(@minute_due(now), sent) }
+}
+
+spec fn State.landing_sheet(self, now: Moment, sent: Int) -> Sheet? {
+  @sheet.after(@landing_minute(now, sent) - @minute)
+}
+
+fn State.paint(edit self, now: Moment, stroke: Stroke, sent: Int = 0) -> Effect {
   // A stroke lands on the sheet as it is now, and doesn't age by the time that passed before it.
   claim if stroke.is_well_formed() {
-    (old self).sheet_due(now, reached) is some(found) and stroke.makes(found, @sheet, result)
+    (old self).landing_sheet(now, sent) is some(found) and stroke.makes(found, @sheet, result)
   }
 
-  claim @minute_includes(now) and @minute == (old self).minute_due(now, reached)
+  claim @minute_includes(now) and @minute == (old self).landing_minute(now, sent)
   claim keeps_the_past(old self, self)
+  claim if stroke.is_well_formed() { keeps_what_is_under_wax(old @sheet, @sheet) }
 
   // It goes on record once, even if it changed nothing.
   claim past.is_recorded(old @past.history.tallies, @past.history.tallies, @minute)
@@ -100,8 +111,14 @@ fn State.paint(edit self, now: Moment, stroke: Stroke, reached: Int = 0) -> Effe
     @minute_began == (old self).caught_up(now).minute_began
   }
 
-  @catch_up(now, reached)
-  if @minute_began is none { @minute_began = now }
+  @catch_up(now)
+  spec due = @minute
+  if @minute_began is none { @minute_began = now } else { @pass_minutes(sent - @minute) }
+  proof sheet.waits_add_up(old @sheet, due - old @minute, @minute - due)
+  prove every at, was in (old @sheet).squares {
+    if was.is_waxed { @sheet.squares[at] == was }
+  }
+
   @past.add_stroke(@minute)
   stroke.apply(edit @sheet)
 }

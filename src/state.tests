@@ -33,6 +33,14 @@ test "a stroke doesn't age by the time that passed before it" {
   expect state.sheet.at(spot).water == 100
 }
 
+test "a stroke lands no earlier than the minute in which it was sent, whatever the clock says" {
+  (clock, minute) = each((-5h, 7), (3m, 7), (7m, 7), (9m, 9))
+  var state = wet_mural(Moment.epoch(), 1)
+  spot = Spot { x: 20, y: 10 }
+  _ = state.paint(Moment.epoch() + clock, :tool(:drop(:soda), [spot]), sent: 7)
+  expect state.minute == minute and state.sheet.at(spot).water == 160 - minute
+}
+
 type Tenths = Int where 0 <= it <= 150  // Tenths of the paper's minute.
 
 type Step =

@@ -80,7 +80,7 @@ fn State.resumed(self, progress: Progress?) -> State {
 
 // The minute that a visitor would be told at this time.
 fn State.latest_minute(self, now: Moment, progress: Progress?) -> Int {
-  claim result == @resumed(progress).minute_due(now, 0)
+  claim result == @resumed(progress).minute_due(now)
 
   began = @minute_began else return @minute
   (minute, since) = if progress is some(last) and last.is_ahead_of(self) {
@@ -94,14 +94,14 @@ fn State.latest_minute(self, now: Moment, progress: Progress?) -> Int {
 
 // Whether a visitor can be told the minute as it was saved.
 fn State.has_latest_minute(self, now: Moment, progress: Progress?) -> Bool {
-  claim if result { @resumed(progress).minute_due(now, 0) == @minute }
+  claim if result { @resumed(progress).minute_due(now) == @minute }
 
   @minutes_elapsed(now) == 0 and not (progress is some(last) and last.is_ahead_of(self))
 }
 
 // Whether a visitor can be shown the sheet as it was saved. A dry one can be, however old it is.
 fn State.has_latest_sheet(self, now: Moment, progress: Progress?) -> Bool {
-  claim if result { @resumed(progress).sheet_due(now, 0) == @sheet } by {
+  claim if result { @resumed(progress).sheet_due(now) == @sheet } by {
     prove every wait: Int {
       if @sheet.is_dry() { @sheet.after(wait) == @sheet }
     }
