@@ -33,13 +33,20 @@ fn wait_for_round() -> Bool {
   round_ended.wait_until(() => Keeper.has_ended(round))
 }
 
+// Whether time has passed since the last save. A save also ends a doubt, so then one is due anyway.
+fn is_save_due(now: Moment) -> Bool {
+  saved = database.state()
+  not saved.has_latest_minute(now, Unsaved.progress()) or saved.first_doubted_minute() is not none
+}
+
 // Runs a round when it's asked, and once a minute anyway, until it's canceled. If the clock is set
 // back, there's no telling how long it has been since the last round, so this keeps that time
 // short.
 pub fn keep_time() {
   while not tasks.is_canceled() {
     Keeper.begin()
-    if is_save_due() and (has_just_failed() or not save_time()) { _ = current_unsaved() }
+    now = note_clock()
+    if is_save_due(now) and (has_just_failed() or not save_time()) { _ = current_unsaved() }
     Keeper.end()
     _ = round_asked.wait_until(1m, () => Keeper.is_asked())
   }

@@ -1,9 +1,6 @@
 // What the rest of the program asks of the saved mural.
 part of state
 
-// This is in whole milliseconds, so that it's never later than the next change's `tx.now`.
-fn read_clock() -> Moment { Moment.from_ms(Clock.now().ms()) }
-
 // A stroke on its way to the disk. However its task ends, it's in doubt unless its fate is known.
 unique type Sending { id: tasks.Notify } cleanup doubt_if_pending(id)
 
@@ -44,18 +41,11 @@ pub fn paint(stroke: Stroke) -> Effect {
 // The first minute that can't be shown, since a restart may find a stroke there that this lacks.
 pub fn State.first_doubted_minute(self) -> Int? { Pending.first_doubted_minute(@saves) }
 
-// Whether time has passed since the last save. A save also ends a doubt, so then one is due anyway.
-fn is_save_due() -> Bool {
-  now = read_clock()
-  _ = Unsaved.follow_clock(now)
-  saved = database.state()
-  not saved.has_latest_minute(now, Unsaved.progress()) or saved.first_doubted_minute() is not none
-}
-
 // Returns the mural as it is now. Any minutes that this has to work out are saved first, even on a
 // dry sheet, so that a clock set back can't take away a minute that a visitor was told.
 pub fn current() -> Frozen<State> {
-  if not is_save_due() { return database.state() }
+  now = note_clock()
+  if not is_save_due(now) { return database.state() }
   is_saved = not has_just_failed() and wait_for_round() and last_failure() is none
   if is_saved { database.state() } else { current_unsaved() }
 }

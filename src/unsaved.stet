@@ -5,7 +5,14 @@ part of state
 // After a save fails, looks don't try another for this long. The store would make them wait.
 const rest_after_failure = 200ms
 
-pub shared port Unsaved = UnsavedTime { follow_clock, progress, set_progress, failure, set_failure }
+pub shared port Unsaved = UnsavedTime {
+  note_reading,
+  is_clock_held,
+  progress,
+  set_progress,
+  failure,
+  set_failure,
+}
 
 pub type UnsavedTime {
   latest_reading: Moment? = none,
@@ -23,11 +30,13 @@ type Failure { at: Moment, saves: Int }
 pub fn UnsavedTime.new() -> UnsavedTime { UnsavedTime {} }
 
 // The store's clock stands still through a step back of up to a minute. The paper has to as well,
-// or the next save would move it on. Returns whether the clock is in such a step.
-fn UnsavedTime.follow_clock(edit self, now: Moment) -> Bool {
-  if @latest_reading is some(latest) and 0s < latest - now <= 1m { return true }
-  @latest_reading = now
-  false
+// or the next save would move it on. So a reading that's in such a step is left out.
+fn UnsavedTime.note_reading(edit self, now: Moment) {
+  if not @is_clock_held(now) { @latest_reading = now }
+}
+
+fn UnsavedTime.is_clock_held(self, now: Moment) -> Bool {
+  @latest_reading is some(latest) and 0s < latest - now <= 1m
 }
 
 fn UnsavedTime.progress(self) -> Progress? { @last_progress }
@@ -35,6 +44,16 @@ fn UnsavedTime.set_progress(edit self, take progress: Progress) { @last_progress
 
 fn UnsavedTime.failure(self) -> Failure? { @last_failure }
 fn UnsavedTime.set_failure(edit self, failure: Failure) { @last_failure = failure }
+
+// This is in whole milliseconds, so that it's never later than the next change's `tx.now`.
+fn read_clock() -> Moment { Moment.from_ms(Clock.now().ms()) }
+
+// Reads the clock and remembers what it said, so that a small step back can be noticed later.
+fn note_clock() -> Moment {
+  now = read_clock()
+  Unsaved.note_reading(now)
+  now
+}
 
 fn note_failed_save() {
   Unsaved.set_failure(Failure { at: read_clock(), saves: database.state().saves })
@@ -115,8 +134,8 @@ fn current_unsaved() -> Frozen<State> {
   saved = database.state()
   var mural = saved.resumed(Unsaved.progress())
   spec resumed = mural
-  now = read_clock()
-  if not Unsaved.follow_clock(now) { mural.catch_up(now) }
+  now = note_clock()
+  if not Unsaved.is_clock_held(now) { mural.catch_up(now) }
   proof sheet.waits_add_up(
     saved.sheet,
     resumed.minute - saved.minute,
