@@ -36,7 +36,7 @@ fn wait_for_round() -> Bool {
 // Whether time has passed since the last save. A save also ends a doubt, so then one is due anyway.
 fn is_save_due(now: Moment) -> Bool {
   saved = database.state()
-  not saved.has_latest_minute(now, Unsaved.progress()) or saved.first_doubted_minute() is not none
+  not saved.has_latest_minute(now, Unsaved.progress()) or saved.has_doubt()
 }
 
 // Runs a round when it's asked, and once a minute anyway, until it's canceled. If the clock is set

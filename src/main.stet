@@ -7,7 +7,6 @@ import system
 import tasks
 import server/listener
 import server/saved_state
-import ./pending
 import ./state { database, Speed }
 import ./talk
 
@@ -49,7 +48,7 @@ fn main() {
   with saved_state.Store = database.open_in(data),
       state.Unsaved = state.UnsavedTime(),
       state.Keeper = state.Rounds {},
-      pending.Pending = pending.PendingStrokes() {
+      state.Pending = state.PendingStrokes() {
     database.upkeep().run(() => serve(options.listen, options.speed))
   }
 }

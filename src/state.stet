@@ -1,13 +1,13 @@
 // What the server saves, and the rules that every change to it keeps.
-part clock, keeper, requests, state_proofs, unsaved
+part clock, doubt, keeper, requests, state_proofs, unsaved
 
+import error
 import tasks
 import server/rules
 import server/saved_state
 import server/store
 import ./history { History }
 import ./past { Past }
-import ./pending { Pending }
 import ./sheet { Sheet, Wait }
 import ./square { Liquid, Units }
 import ./stroke { Effect, Stroke }

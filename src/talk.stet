@@ -41,7 +41,6 @@ const welcome: Text = """
   """
 
 const too_busy = "Sorry: the server is too busy to look back, or is closing."
-const in_doubt = "Sorry: a stroke is in doubt, so that can't be shown yet."
 
 pub fn handle_connection(edit connection: listener.Connection) {
   // No line is painted twice.
@@ -90,17 +89,21 @@ fn reply(edit connection: listener.Connection, text: Str) { connection.send("{te
 fn answer(request: protocol.Request, edit connection: listener.Connection) -> Text {
   proved require if request is :paint(stroke) { stroke.is_well_formed() }
 
-  match request {
-    :paint(stroke) => paint(stroke)
-    :look(sight) => show(sight, state.current_sheet())
-    :look_back(sight, asked) => look_back(sight, asked, edit connection)
-    :time => {
-      mural = state.current()
-      "It's minute {mural.minute}. You can look back to minute {mural.past.earliest}."
+  {
+    match request {
+      :paint(stroke) => paint(stroke)
+      :look(sight) => show(sight, state.current_sheet())
+      :look_back(sight, asked) => look_back(sight, asked, edit connection)
+      :time => {
+        mural = state.current()
+        "It's minute {mural.minute}. You can look back to minute {mural.past.earliest}."
+      }
+      :history => report.of_history(state.saved_history())
+      :help => protocol.help
+      :quit => "Goodbye."
     }
-    :history => report.of_history(state.saved_history() else return in_doubt)
-    :help => protocol.help
-    :quit => "Goodbye."
+  } catch state.InDoubt {} {
+    "Sorry: a stroke is in doubt, so that can't be shown yet."
   }
 }
 
@@ -122,9 +125,7 @@ fn look_back(sight: Sight, asked: When, edit connection: listener.Connection) ->
     minutes = asked.minutes(mural.past.earliest, mural.minute)
       else return "Sorry: you can look at minutes {mural.past.earliest} to {mural.minute}."
 
-    if mural.first_doubted_minute() is some(doubted) and minutes.any(minute => minute >= doubted) {
-      return in_doubt
-    }
+    mural.refuse_doubted(minutes)
 
     // With one to a core, a single look only has to wait for one picture of a replay.
     slots.run_when_free(lane.name, () => cores.count(), forever, () => {
