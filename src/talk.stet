@@ -1,30 +1,14 @@
 // Handles one visitor's connection.
-import cores
 import net
-import tasks
 import server/listener
-import server/saved_state
-import server/slots
 import ./grid { height, width }
-import ./protocol { Sight }
+import ./look
+import ./protocol
 import ./report
-import ./sheet { Sheet, Wait }
 import ./state
 import ./stroke { Stroke }
-import ./view
-import ./when { When }
 
 const max_line_size = 1_024
-
-// The longest replay in color is some 400 KB, and is copied twice on its way out.
-const replay_memory = 1_200_000
-
-// Replays wait in a line of their own, so that they can't keep a single look waiting. The limits
-// leave time to send the reply within a second, or within ten.
-table Lane | time_limit: Duration {
-  looks    | 700ms
-  replays  | 9s
-}
 
 pub const options: listener.Options = listener.Options {
   idle_timeout: 6h,  // Visitors watch paint dry here.
@@ -39,8 +23,6 @@ const welcome: Text = """
   Welcome to the Red Cabbage Mural, a sheet of {width} by {height} squares that everyone shares.
   Type look or color to see it, or help to learn how to paint.
   """
-
-const too_busy = "Sorry: the server is too busy to look back, or is closing."
 
 pub fn handle_connection(edit connection: listener.Connection) {
   // No line is painted twice.
@@ -92,8 +74,8 @@ fn answer(request: protocol.Request, edit connection: listener.Connection) -> Te
   {
     match request {
       :paint(stroke) => paint(stroke)
-      :look(sight) => show(sight, state.current_sheet())
-      :look_back(sight, asked) => look_back(sight, asked, edit connection)
+      :look(sight) => look.now(sight)
+      :look_back(sight, asked) => look.back(sight, asked, edit connection)
       :time => {
         mural = state.current()
         "It's minute {mural.minute}. You can look back to minute {mural.past.earliest}."
@@ -105,54 +87,6 @@ fn answer(request: protocol.Request, edit connection: listener.Connection) -> Te
   } catch state.InDoubt {} {
     "Sorry: a stroke is in doubt, so that can't be shown yet."
   }
-}
-
-fn show(sight: Sight, sheet: Sheet) -> Text {
-  match sight {
-    :picture(style) => view.draw(sheet, style)
-    :probe(spot) => report.of_square(spot, sheet.at(spot))
-  }
-}
-
-fn look_back(sight: Sight, asked: When, edit connection: listener.Connection) -> Text {
-  // All that it may save is the passing of time.
-  claim never uses saved_state.Store except [state.settled]
-
-  lane: Lane = if asked is :replay(_) { :replays } else { :looks }
-  tasks.limit_waits(lane.time_limit, () => {
-    // The whole reply comes from this one state, so a stroke can't make it forget a minute midway.
-    mural = state.settled() else return too_busy
-    minutes = asked.minutes(mural.past.earliest, mural.minute)
-      else return "Sorry: you can look at minutes {mural.past.earliest} to {mural.minute}."
-
-    mural.refuse_doubted(minutes)
-
-    // With one to a core, a single look only has to wait for one picture of a replay.
-    slots.run_when_free(lane.name, () => cores.count(), forever, () => {
-      if lane is :replays {
-        connection.reserve_memory(replay_memory) catch _ { return too_busy }
-      }
-
-      show_minutes(sight, mural, minutes) else too_busy
-    }) else too_busy
-  })
-}
-
-// Returns none if time runs out.
-fn show_minutes(sight: Sight, mural: Frozen<state.State>, minutes: [Int]) -> Text? {
-  var parts = List<Text>(), earlier: Frozen<Wait>? = none
-  for minute in minutes {
-    // This may work out ten hours of bleeding, and others shouldn't have to wait for that.
-    (wait, shown) = try cores.compute(() => {
-      recalled = Frozen.of(mural.recall(minute, earlier))
-      (recalled, show(sight, recalled.to))
-    })
-
-    earlier = wait
-    parts.push("Minute {minute}:\n{shown}")
-  }
-
-  parts.join("\n")
 }
 
 fn paint(stroke: Stroke) -> Text {
