@@ -8,16 +8,20 @@ import ./model
 
 with scenarios
 
-fn with_server(scenario: fn()) {
+// ## Helpers that the scenes share
+
+pub fn with_server(scenario: fn()) {
   scenarios.run(main, settings: ["--listen", "127.0.0.1:8090"], scenario)
 }
 
 // Stops the server first, if it's running.
-fn start_at_speed(speed: Speed) { start(["--listen", "127.0.0.1:8090", "--speed", "{speed}"]) }
+pub fn start_at_speed(speed: Speed) { start(["--listen", "127.0.0.1:8090", "--speed", "{speed}"]) }
+
+pub const not_saved = "Sorry: that couldn't be saved, so nothing was painted."
 
 // Sends a line on the visitor's connection, which stays open. Returns the reply without the
 // welcome or the empty line that ends it.
-fn say(visitor: Str, line: Str) -> Text {
+pub fn say(visitor: Str, line: Str) -> Text {
   received = scenarios
     .write_bytes_until(visitor, "{line}\n", 10s, so_far => {
       text = so_far.bytes().utf8_lossy()
@@ -30,7 +34,31 @@ fn say(visitor: Str, line: Str) -> Text {
 }
 
 // The letters of one row of the sheet, as this visitor sees it.
-fn row(visitor: Str, y: Int) -> Text { say(visitor, "look").lines()[y][3..].replace(" ", "") }
+pub fn row(visitor: Str, y: Int) -> Text { say(visitor, "look").lines()[y][3..].replace(" ", "") }
+
+pub fn minute_told(visitor: Str) -> Int {
+  sentence = say(visitor, "time").cut('.').0
+  sentence.trim_prefix("It's minute ").to_int() else panic("that's not a time")
+}
+
+pub fn paint_all(strokes: [Str]) {
+  for stroke in strokes { expect say("ann", stroke).starts_with("Put ") }
+}
+
+// Square 1 1 is fenced in, so it keeps its acid and loses just a unit of water a minute.
+pub fn paint_fenced_drop() { paint_all(["wax 2 1 1 2", "lemon 1 1"]) }
+
+// Paints on square 1 1 in minutes 0, 10 and 20, and waits until minute 30.
+pub fn paint_for_half_an_hour() {
+  paint_fenced_drop()
+  move_clock(10m)
+  for _ in 0..2 { _ = say("ann", "soda 1 1") }
+  move_clock(10m)
+  _ = say("ann", "wax 1 1")
+  move_clock(10m)
+}
+
+// ## A visit
 
 test "a visitor is welcomed, sees a blank sheet and leaves" {
   with_server(() => {
@@ -51,6 +79,30 @@ test "a typing mistake doesn't end the visit" {
     expect say("ann", "lok") == "Sorry: I don't know that command. Try: help"
     expect say("ann", "x".repeat(5_000)) == "Sorry: a line can have at most 1024 bytes."
     expect say("ann", " \r\n HELP \r").contains("quit")
+  })
+}
+
+test "help lists the ways to look back, and fits a terminal's width" {
+  with_server(() => {
+    help = say("ann", "help")
+    for command in [
+      "look at", "color at", "probe X Y at", "back N", "replay color", "time", "history",
+    ] {
+      expect help.contains(command)
+    }
+
+    expect help.lines().all(line => line.size < 80)
+  })
+}
+
+test "help tells of smudging" {
+  with_server(() => { expect say("ann", "help").contains("smudge X Y X Y") })
+}
+
+test "a web page can't paint by posting to the port" {
+  with_server(() => {
+    _ = write_bytes("browser", "POST / HTTP/1.1\r\nHost: localhost\r\n\r\nlemon 1 1\n", 1s)
+    expect row("ann", 1).starts_with("..")
   })
 }
 
@@ -76,6 +128,74 @@ test "a shutdown says goodbye to an idle visitor, and doesn't wait for them" {
     expect write_bytes("ann", "", 1s).bytes() == "The mural is closing for now. Goodbye.\n\n"
   })
 }
+
+// ## The whole server against a plain mural
+
+type HalfMinutes = Int where 1 <= it <= 150
+
+type Event =
+  | stroke(model.ToolName, model.Patch)
+  | smudge(model.Streak)
+  | pause(HalfMinutes)
+  | look
+  | power_cut
+  | restart
+
+type Events = List<Event> where it.size <= 10
+
+// `time` is what follows each command, such as " at 5".
+fn expect_same_sheet(visitor: Str, plain: model.Mural, time: Str = "") {
+  picture = say(visitor, "look{time}")
+  top = if time.is_empty() { 1 } else { 2 }
+  expect picture.lines()[top..top + 20].map(line => "{line[3..]}")
+    == List.filled_by(20, i => plain.letters(i + 1))
+
+  cell = plain.at(3, 2)
+  wetness = if cell.water == 0 and not cell.is_waxed { "dry" } else { "with {cell.water} unit" }
+  expect say(visitor, "probe 3 2{time}").contains(wetness)
+}
+
+// The talking takes a few seconds in all, so only the pauses can complete a minute.
+test "the server agrees with a plain mural, through pauses and restarts" (events: Events) {
+  with_server(() => {
+    var plain = model.Mural(), half_minutes = 0, event_minutes = Set<Int>()
+    for i, event in [Event.stroke(:lemon, :across)] + events {
+      visitor = "visitor-{i}"
+      event_minutes.add(plain.minute())
+      match event {
+        :stroke(tool, patch) => {
+          count = plain.fill(tool.name, patch)
+          expect say(visitor, patch.command(tool)).cut('.').0.words().has("{count}")
+        }
+        :smudge(streak) => {
+          count = plain.smudge(streak.drag)
+          expect say(visitor, streak.drag.command()).starts_with("Smudged paint onto {count} ")
+        }
+        :pause(length) => {
+          move_clock(30s * length)
+          plain.wait((half_minutes + length) / 2 - half_minutes / 2)
+          half_minutes += length
+        }
+        :look => expect_same_sheet(visitor, plain)
+        :restart => start([])
+        :power_cut => {
+          power_loss()
+          start([])
+        }
+      }
+    }
+
+    expect_same_sheet("bob", plain)
+    expect minute_told("bob") == plain.minute()
+    for minute in event_minutes {
+      for earlier in max(minute - 1, 0)..=minute {
+        expect_same_sheet("bob", plain.as_of(earlier), " at {earlier}")
+      }
+    }
+  })
+}
+
+// ## Painting
 
 test "visitors see each other's strokes" {
   with_server(() => {
@@ -104,13 +224,6 @@ test "a visitor is told of drops that didn't soak in" {
   })
 }
 
-test "a web page can't paint by posting to the port" {
-  with_server(() => {
-    _ = write_bytes("browser", "POST / HTTP/1.1\r\nHost: localhost\r\n\r\nlemon 1 1\n", 1s)
-    expect row("ann", 1).starts_with("..")
-  })
-}
-
 test "when visitors paint at once, every stroke lands exactly once" {
   with_server(() => {
     simulate(only: [], () => {
@@ -134,7 +247,7 @@ test "a confirmed stroke survives a power failure" {
 test "a stroke that can't be saved isn't painted" {
   with_server(() => {
     set_disk_fault(:full)
-    expect say("ann", "lemon 1 1") == "Sorry: that couldn't be saved, so nothing was painted."
+    expect say("ann", "lemon 1 1") == not_saved
     expect row("ann", 1).starts_with("..")
     set_disk_fault(:ok)
     expect say("ann", "soda 1 1") == "Put soda on 1 square."
@@ -166,10 +279,7 @@ test "wax shows beside the color that it protects" {
 }
 
 // Paints a line of soda on wet paper. An hour later, its middle row begins with `after_an_hour`.
-fn paint_wet_line() {
-  expect say("ann", "water fill 1 1 18 20").starts_with("Put ")
-  expect say("ann", "soda 9 1 9 20").starts_with("Put ")
-}
+fn paint_wet_line() { paint_all(["water fill 1 1 18 20", "soda 9 1 9 20"]) }
 
 const at_first = "........G........"
 const after_an_hour = ".....bbGGGbb....."
@@ -360,70 +470,6 @@ test "a look that races with a stroke neither loses it nor counts a minute twice
   })
 }
 
-type HalfMinutes = Int where 1 <= it <= 150
-
-type Event =
-  | stroke(model.ToolName, model.Patch)
-  | smudge(model.Streak)
-  | pause(HalfMinutes)
-  | look
-  | power_cut
-  | restart
-
-type Events = List<Event> where it.size <= 10
-
-// `time` is what follows each command, such as " at 5".
-fn expect_same_sheet(visitor: Str, plain: model.Mural, time: Str = "") {
-  picture = say(visitor, "look{time}")
-  top = if time.is_empty() { 1 } else { 2 }
-  expect picture.lines()[top..top + 20].map(line => "{line[3..]}")
-    == List.filled_by(20, i => plain.letters(i + 1))
-
-  cell = plain.at(3, 2)
-  wetness = if cell.water == 0 and not cell.is_waxed { "dry" } else { "with {cell.water} unit" }
-  expect say(visitor, "probe 3 2{time}").contains(wetness)
-}
-
-// The talking takes a few seconds in all, so only the pauses can complete a minute.
-test "the server agrees with a plain mural, through pauses and restarts" (events: Events) {
-  with_server(() => {
-    var plain = model.Mural(), half_minutes = 0, event_minutes = Set<Int>()
-    for i, event in [Event.stroke(:lemon, :across)] + events {
-      visitor = "visitor-{i}"
-      event_minutes.add(plain.minute())
-      match event {
-        :stroke(tool, patch) => {
-          count = plain.fill(tool.name, patch)
-          expect say(visitor, patch.command(tool)).cut('.').0.words().has("{count}")
-        }
-        :smudge(streak) => {
-          count = plain.smudge(streak.drag)
-          expect say(visitor, streak.drag.command()).starts_with("Smudged paint onto {count} ")
-        }
-        :pause(length) => {
-          move_clock(30s * length)
-          plain.wait((half_minutes + length) / 2 - half_minutes / 2)
-          half_minutes += length
-        }
-        :look => expect_same_sheet(visitor, plain)
-        :restart => start([])
-        :power_cut => {
-          power_loss()
-          start([])
-        }
-      }
-    }
-
-    expect_same_sheet("bob", plain)
-    expect minute_told("bob") == plain.minute()
-    for minute in event_minutes {
-      for earlier in max(minute - 1, 0)..=minute {
-        expect_same_sheet("bob", plain.as_of(earlier), " at {earlier}")
-      }
-    }
-  })
-}
-
 test "when visitors paint at once and anything fails, each stroke lands whole and at most once" {
   with_server(() => {
     // Each has a row of its own, and they're painted when a minute is waiting to be caught up.
@@ -533,16 +579,6 @@ test "setting the clock back loses two real minutes at most" (setbacks: Setbacks
 
 // ## Counting minutes
 
-fn minute_told(visitor: Str) -> Int {
-  sentence = say(visitor, "time").cut('.').0
-  sentence.trim_prefix("It's minute ").to_int() else panic("that's not a time")
-}
-
-// Square 1 1 is fenced in, so it keeps its acid and loses just a unit of water a minute.
-fn paint_fenced_drop() {
-  for stroke in ["wax 2 1 1 2", "lemon 1 1"] { expect say("ann", stroke).starts_with("Put ") }
-}
-
 test "minute 0 begins with the first stroke, and the count goes on when the sheet is dry" {
   with_server(() => {
     move_clock(1h)
@@ -617,16 +653,6 @@ test "a new sheet has no history, and a stroke that isn't saved gives it none" {
     expect say("ann", "time") == "It's minute 0. You can look back to minute 0."
     expect say("ann", "history") == "No strokes are on record."
   })
-}
-
-// Paints on square 1 1 in minutes 0, 10 and 20, and waits until minute 30.
-fn paint_for_half_an_hour() {
-  paint_fenced_drop()
-  move_clock(10m)
-  for _ in 0..2 { _ = say("ann", "soda 1 1") }
-  move_clock(10m)
-  _ = say("ann", "wax 1 1")
-  move_clock(10m)
 }
 
 // The copies of the stroke are sent together, so that they all fit in one minute.
@@ -837,19 +863,6 @@ test "on a slow disk, a look back is refused in time, and misses no stroke that 
   })
 }
 
-test "help lists the ways to look back, and fits a terminal's width" {
-  with_server(() => {
-    help = say("ann", "help")
-    for command in [
-      "look at", "color at", "probe X Y at", "back N", "replay color", "time", "history",
-    ] {
-      expect help.contains(command)
-    }
-
-    expect help.lines().all(line => line.size < 80)
-  })
-}
-
 // ## The past never changes
 
 test "a stop and a clock set back on a full disk take the count no further back than the last save" {
@@ -1043,7 +1056,6 @@ test "looking back while others paint leaves the painting as they made it" {
 
 const may_not_be_saved = "Sorry: that may not have been saved. Wait until history answers, then look before you paint it again."
 
-const not_saved = "Sorry: that couldn't be saved, so nothing was painted."
 const in_doubt = "Sorry: a stroke is in doubt, so that can't be shown yet."
 
 // The next write reaches the file. Its sync fails, and so does every try at truncating it away.
@@ -1372,10 +1384,6 @@ test "a mural that counted its past in strokes keeps every minute and count" {
 
 // ## Smudging
 
-fn paint_all(strokes: [Str]) {
-  for stroke in strokes { expect say("ann", stroke).starts_with("Put ") }
-}
-
 // The free acid or alkali that a probe finds. `place` is what follows the command, such as "5 3".
 fn free(solute: Str, place: Str) -> Int {
   reply = say("bob", "probe {place}")
@@ -1485,7 +1493,7 @@ test "a smudge that can't be saved moves nothing" {
   with_server(() => {
     paint_all(["lemon 1 1"])
     set_disk_fault(:full)
-    expect say("ann", "smudge 1 1 2 1") == "Sorry: that couldn't be saved, so nothing was painted."
+    expect say("ann", "smudge 1 1 2 1") == not_saved
     expect free("acid", "1 1") == 10_000
     expect say("ann", "history") == "Minute 0: 1 stroke."
   })
@@ -1519,8 +1527,4 @@ test "whatever fails, a smudge lands whole and at most once, and the visitor isn
     if reply.starts_with("Smudged ") { expect has_landed }
     if reply.contains("nothing was painted") { expect not has_landed }
   })
-}
-
-test "help tells of smudging" {
-  with_server(() => { expect say("ann", "help").contains("smudge X Y X Y") })
 }
