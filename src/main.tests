@@ -1,5 +1,5 @@
-// These tests run the real main on a simulated network, disk and clock.
-import gzip
+// A scene runs the real main on a simulated network, disk and clock. The scenes of each feature are
+// in scenes/.
 import server/scenarios {
   checkpoint, move_clock, power_loss, send_sigterm, start, wait, write_bytes,
 }
@@ -193,82 +193,5 @@ test "the server agrees with a plain mural, through pauses and restarts" (events
         expect_same_sheet("bob", plain.as_of(earlier), " at {earlier}")
       }
     }
-  })
-}
-
-// ## A mural from before minutes were counted
-
-// That program wrote these files, here without their padding. It painted `wax 2 1 1 2` and
-// `lemon 1 1` at speed 1, in this second, and was stopped at once.
-const old_mural = embed "../test/old_mural/"
-const old_mural_painted = Moment.from_seconds(1_799_220_623)
-
-test "an old mural keeps its sheet, and its last saved minute is minute 0" {
-  scenarios.run(main, autostart: false, () => {
-    for (name, contents) in old_mural { scenarios.write_file("data/{name}", contents) }
-    move_clock(old_mural_painted + 9m + 1s - Moment.from_ms(checkpoint().at))
-    start_at_speed(each(1, 2))
-    expect say("ann", "time") == "It's minute 9. You can look back to minute 0."
-    expect say("ann", "history") == "No strokes are on record."
-    expect say("ann", "probe 1 1").contains("is pink, and wet with 151 units")
-
-    seen = say("ann", "probe 1 1 at 0")
-    expect seen.contains("is pink, and wet with 160 units")
-    expect say("ann", "soda 1 1") == "Put soda on 1 square."
-    expect say("ann", "probe 1 1 at 0") == seen
-    power_loss()
-    start([])
-    expect say("bob", "probe 1 1 at 0") == seen
-  })
-}
-
-// ## Murals from when the past was counted in strokes
-
-// That program wrote these journals, here compressed. Each was stopped at speed 1, just after its
-// last stroke, which was in the second that's given.
-const stroke_murals = embed "../test/stroke_murals/"
-
-fn with_stroke_mural(name: Str, stopped: Int, scenario: fn()) {
-  scenarios.run(main, autostart: false, () => {
-    for (path, contents) in stroke_murals {
-      file = path.strip_prefix("{name}/") else continue
-      scenarios.write_file(
-        "data/{file.trim_suffix(".gz")}",
-        gzip.decompress(contents, max_output: 1 << 20),
-      )
-    }
-
-    move_clock(Moment.from_seconds(stopped + 1) - Moment.from_ms(checkpoint().at))
-    start_at_speed(1)
-    scenario()
-  })
-}
-
-// It had README.md's greeting in minute 0, and 1,500 smudges in minute 200.
-test "a mural that a burst had wiped keeps the past and the count that it had left" {
-  with_stroke_mural("burst", 1_799_293_514, () => {
-    expect say("ann", "time") == "It's minute 200. You can look back to minute 200."
-    expect say("ann", "history") == "Minute 200: 1,000 strokes."
-    expect say("ann", "smudge 1 1 1 1") == "Smudged paint onto 0 squares."
-    for visitor in ["bob", "cy"] {
-      expect say(visitor, "time") == "It's minute 200. You can look back to minute 200."
-      expect say(visitor, "history") == "Minute 200: 1,001 strokes."
-      expect say(visitor, "probe 7 8 at 200").contains("It holds 1,306 units of free acid.")
-      power_loss()
-      start([])
-    }
-  })
-}
-
-// It had the strokes of `paint_for_half_an_hour`.
-test "a mural that counted its past in strokes keeps every minute and count" {
-  with_stroke_mural("half_hour", 1_799_293_520, () => {
-    move_clock(10m)
-    expect say("ann", "time") == "It's minute 30. You can look back to minute 0."
-    expect say("ann", "history").lines()
-      == ["Minute 0: 2 strokes.", "Minute 10: 2 strokes.", "Minute 20: 1 stroke."]
-    expect say("ann", "probe 1 1 at 9").contains("is pink, and wet with 151 units")
-    expect say("ann", "probe 1 1 at 19").contains("is green, and wet with 341 units")
-    expect say("ann", "probe 1 1 at 20").contains("sealed under wax with 340 units")
   })
 }

@@ -1,2 +1,0 @@
-
-1546066031 21195 6 2 8041
