@@ -148,7 +148,7 @@ test "half a minute on the paper is still half a minute after a restart at anoth
 
 type Gentle = Int where 1 <= it <= 20  // The sheet stays wet through a test at these speeds.
 type Seconds = Int where 0 <= it <= 150
-data Run { length: Seconds, ends_with_look: Bool, crashes: Bool, next_speed: Gentle }
+data Run { length: Seconds, ends_with_look: Bool, ends_with_power_cut: Bool, next_speed: Gentle }
 type Runs = List<Run> where it.size <= 6
 
 test "each second ages the paper once, at the speed that it passed at" (runs: Runs) {
@@ -159,7 +159,7 @@ test "each second ages the paper once, at the speed that it passed at" (runs: Ru
     for i, run in runs {
       move_clock(1s * run.length)
       if run.ends_with_look { _ = say("visitor-{i}", "look") }
-      if run.crashes { power_loss() } else { send_sigterm() }
+      if run.ends_with_power_cut { power_loss() } else { send_sigterm() }
 
       now = checkpoint().at
       age += (now - replace(edit counted_until, now)) * speed
@@ -335,7 +335,13 @@ test "setting the clock back loses two real minutes at most" (setbacks: Setbacks
   })
 }
 
-type Upset = stroke(model.ToolName) | pause(Seconds) | setback(Doublings) | restart(Gentle) | crash
+type Upset =
+  | stroke(model.ToolName)
+  | pause(Seconds)
+  | setback(Doublings)
+  | restart(Gentle)
+  | power_cut
+
 type Upsets = List<Upset> where it.size <= 8
 
 test "the count never goes lower, and a minute that's over always looks the same" (upsets: Upsets) {
@@ -353,7 +359,7 @@ test "the count never goes lower, and a minute that's over always looks the same
         :pause(length) => move_clock(1s * length)
         :setback(size) => move_clock(-1s * 2.pow(size))
         :restart(speed) => start_at_speed(speed)
-        :crash => {
+        :power_cut => {
           power_loss()
           start([])
         }
