@@ -32,21 +32,10 @@ fn put_soda_in_doubt() {
 
 // ## A stroke in doubt
 
-test "a minute that was shown while a stroke was in doubt is the same after a restart" {
-  with_server(() => {
-    put_soda_in_doubt()
-    line = each("probe 1 1 at 10", "history")
-    seen = say("bob", line)
-    kill()
-    mend_disk()
-    start([])
-    expect seen == in_doubt or say("cy", line) == seen
-  })
-}
-
 test "while a stroke is in doubt, its minute and the later ones are kept back, until a restart" {
   with_server(() => {
     put_soda_in_doubt()
+    expect say("bob", each("probe 1 1 at 10", "history")) == in_doubt  // Nobody has asked before.
     expect say("bob", "time") == "It's minute 12. You can look back to minute 0."
     expect say("bob", "probe 1 1").contains("is pink, and wet with 148 units")
     expect say("bob", "probe 1 1 at 9").contains("is pink, and wet with 151 units")

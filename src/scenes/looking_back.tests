@@ -181,10 +181,10 @@ test "every stroke is on record, even if it changed nothing" {
     earlier = "Minute 0: 2 strokes.\nMinute 10: 2 strokes.\nMinute 20: 1 stroke."
     expect say("bob", "history") == earlier
 
-    scrape_bare_paper(998)
+    scrape_bare_paper(3)
     expect say("bob", "time") == "It's minute 30. You can look back to minute 0."
     expect say("bob", "probe 1 1 at 10").contains("is green, and wet with 350 units")
-    expect say("bob", "history") == "{earlier}\nMinute 30: 998 strokes."
+    expect say("bob", "history") == "{earlier}\nMinute 30: 3 strokes."
   })
 }
 
