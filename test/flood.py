@@ -1,13 +1,11 @@
 #!/usr/bin/env python3
 """Times looks back on the built server while strangers flood it with theirs."""
 import asyncio
-import os
 import resource
-import socket
-import subprocess
 import time
 
-PORT = int(os.environ["PORT"])
+from mural import ADDRESS, connect, running_server
+
 BUSY = "Sorry: the server is too busy to look back, or is closing."
 GREETING = [
     "buffer 7 8 7 12",
@@ -22,21 +20,15 @@ LOOK, SLOW_LOOK = "look at 420", "color at 600"
 REPLAY, SLOW_REPLAY = "replay 0 420 60", "replay 577 600 1"
 
 
-def start(speed):
-    command = [os.environ["PROGRAM"], "--listen", f"127.0.0.1:{PORT}", "--speed", str(speed)]
-    server = subprocess.Popen(command, stdout=subprocess.PIPE)
-    assert server.stdout.readline().startswith(b"listening on")
-    return server
-
-
 async def read_reply(reader):
     return (await reader.readuntil(b"\n\n")).decode().removesuffix("\n\n")
 
 
+# Hundreds of visitors wait at once here, so this can't be the `say` of mural.py, which blocks.
 async def say(line, then="", closes_sending_side=False):
     """Sends a line as a new visitor, who has ten seconds to get a replay, or one for the rest."""
     began = time.monotonic()
-    reader, writer = await asyncio.open_connection("127.0.0.1", PORT, limit=1 << 20)
+    reader, writer = await asyncio.open_connection(*ADDRESS, limit=1 << 20)
     assert (await read_reply(reader)).startswith("Welcome")
     writer.write(f"{line}\n{then}".encode())
     if closes_sending_side:
@@ -68,7 +60,7 @@ async def look_during_replays(right):
 
 async def abandon_replays(right):
     for _ in range(1000):
-        with socket.create_connection(("127.0.0.1", PORT)) as stranger:
+        with connect() as stranger:
             stranger.sendall(f"{SLOW_REPLAY}\n".encode())
 
     ten_seconds = asyncio.create_task(asyncio.sleep(10))
@@ -79,13 +71,11 @@ async def abandon_replays(right):
 
 
 async def main():
-    server = start(speed=1)
-    try:
+    with running_server(speed=1):
         for stroke in GREETING:
             assert (await say(stroke)).startswith("Put ")
-        server.kill()
-        server.wait()
-        server = start(speed=3600)
+
+    with running_server(speed=3600):
         await asyncio.sleep(10.1)  # This is ten hours on the paper.
 
         right = {line: await say(line) for line in [LOOK, SLOW_LOOK, REPLAY, SLOW_REPLAY]}
@@ -94,8 +84,6 @@ async def main():
         assert await crowd(right, SLOW_LOOK, 300) >= 1
         await look_during_replays(right)
         await abandon_replays(right)
-    finally:
-        server.kill()
 
 
 # The server needs two files for each visitor.

@@ -1,35 +1,12 @@
 #!/usr/bin/env python3
 """Times the slowest look back, and replays from there, on a built server with 1,000 sheets kept."""
-import os
 import re
-import socket
-import subprocess
 import time
 from concurrent.futures import ThreadPoolExecutor
 
-PORT = int(os.environ["PORT"])
+from mural import running_server, say
 
-
-def start():
-    command = [os.environ["PROGRAM"], "--listen", f"127.0.0.1:{PORT}", "--speed", "3600"]
-    server = subprocess.Popen(command, stdout=subprocess.PIPE)
-    assert server.stdout.readline().startswith(b"listening on")
-    return server
-
-
-def say(line, within=60):
-    """Sends a line as a new visitor, who has to get the reply within this many seconds."""
-    began = time.monotonic()
-    with socket.create_connection(("127.0.0.1", PORT), timeout=60) as connection:
-        connection.sendall(f"{line}\nquit\n".encode())
-        _welcome, reply, _goodbye, _ = connection.makefile().read().split("\n\n")
-    took = time.monotonic() - began
-    assert took < within, f"{line} took {took:.1f} s"
-    return reply
-
-
-server = start()
-try:
+with running_server():
     # Each stroke has a minute to itself, and the last leaves the sheet wet for ten hours.
     for stroke in ["lemon fill 1 1 9 20", "soda fill 28 1 36 20", "water fill 1 1 36 20"] * 334:
         assert say(stroke).startswith("Put ")
@@ -49,10 +26,6 @@ try:
             assert say("water 1 1", within=1).startswith("Put ")
         assert all(other.result() == replay for other in replays)
 
-    server.kill()
-    server.wait()
-    server = start()
+with running_server():
     assert say(furthest, within=10) == replay
     assert say("look at 0").startswith("Sorry: you can look at minutes")
-finally:
-    server.kill()
