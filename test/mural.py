@@ -33,9 +33,10 @@ def connect():
 class Visitor:
     """A visitor who stays connected. Replies come without the empty line that ends them."""
 
-    def __init__(self):
+    def __init__(self, expects_welcome=True):
         self.stream = connect().makefile("rw")
-        assert self.read().startswith("Welcome")
+        if expects_welcome:
+            assert self.read().startswith("Welcome")
 
     def read(self):
         reply = ""
