@@ -44,15 +44,15 @@ fn show_past(sight: Sight, asked: When, edit connection: listener.Connection) ->
 
 // Returns none if time runs out.
 fn show_minutes(sight: Sight, mural: Frozen<state.State>, minutes: [Int]) -> Text? {
-  var parts = List<Text>(), earlier: Frozen<Wait>? = none
+  var parts = List<Text>(), known: Frozen<Wait>? = none
   for minute in minutes {
     // This may work out ten hours of bleeding, and others shouldn't have to wait for that.
     (wait, shown) = try cores.compute(() => {
-      recalled = Frozen.of(mural.recall(minute, earlier))
-      (recalled, show(sight, recalled.to))
+      next = Frozen.of(mural.wait_leading_to(minute, known))
+      (next, show(sight, next.to))
     })
 
-    earlier = wait
+    known = wait
     parts.push("Minute {minute}:\n{shown}")
   }
 

@@ -75,10 +75,12 @@ pub fn Past.end_minute(edit self, minute: Int, sheet: Sheet) {
 }
 
 // The wait that leads to the end of a minute that's over, and isn't forgotten.
-pub fn Past.recall(self, minute: Int, earlier: Frozen<Wait>?) -> Wait {
+pub fn Past.wait_leading_to(self, minute: Int, known: Frozen<Wait>?) -> Wait {
   claim @sheet_in(minute) == result.to
 
   start = @last_kept(minute)
   kept = @sheets.get(start) else panic("that minute isn't on record")
-  kept.wait(minute - start, earlier)
+  var later = copy kept
+  later.pass_minutes(minute - start, known)
+  Wait(kept, minute - start, later)
 }

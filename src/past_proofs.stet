@@ -58,7 +58,7 @@ pub spec fn Past.leads_to(self, minute: Int, present: Sheet) -> Bool {
     }
 }
 
-// So `recall` finds the sheet that it starts from.
+// So `wait_leading_to` finds the sheet that it starts from.
 pub proof fn no_minute_is_missing(past: Past, minute: Int, present: Sheet, asked: Int) {
   require past.leads_to(minute, present), past.earliest <= asked < minute
 

@@ -228,23 +228,8 @@ pub fn Wait.new(take from: Sheet, minutes: Int, take to: Sheet) -> Wait {
   Wait { from, minutes, to }
 }
 
-// Works out a wait. If `earlier` is the first part of it, this goes on from there.
-pub fn Sheet.wait(self, minutes: Int, earlier: Frozen<Wait>?) -> Wait {
-  claim @after(minutes) == result.to
-
-  var (done, to) = if earlier is some(part) and 0 <= part.minutes <= minutes and part.from == self {
-    (part.minutes, part.to)
-  } else {
-    (0, self)
-  }
-
-  to.pass_minutes(minutes - done)
-  proof if minutes >= done { waits_add_up(self, done, minutes - done) }
-  Wait { from: self, minutes, to }
-}
-
-// However long the wait, this is quick, since the wettest sheet dries in `max_water` minutes. It's
-// quicker still if `known` is the same wait.
+// However long the wait, this is quick, since the wettest sheet dries in `max_water` minutes. If
+// `known` is the same wait or the first part of it, this goes on from where that ended.
 pub fn Sheet.pass_minutes(edit self, minutes: Int, known: Frozen<Wait>? = none) {
   // A wait is just one minute after another, so what's proved of `after` holds for it.
   claim (old self).after(minutes) == self
@@ -266,13 +251,14 @@ pub fn Sheet.pass_minutes(edit self, minutes: Int, known: Frozen<Wait>? = none) 
   // **Drying.** Each minute leaves the wettest bare square drier, until all of them are dry.
   claim is_no_wetter_than(self, max(square.max_water - max(minutes, 0), 0))
 
-  if known is some(wait) and wait.minutes == minutes and wait.from == self {
-    proof what_a_wait_keeps(self, minutes)
+  var done = 0
+  if known is some(wait) and 0 <= wait.minutes <= minutes and wait.from == self {
+    proof what_a_wait_keeps(self, wait.minutes)
     self = wait.to
-    return
+    done = wait.minutes
   }
 
-  for minute in 0..minutes {
+  for minute in done..minutes {
     invariant (old self).after(minute) == self  // Each turn is one step of `after`.
 
     if @is_dry() {

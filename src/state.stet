@@ -124,11 +124,11 @@ fn State.paint(edit self, now: Moment, stroke: Stroke, sent: Int = 0) -> Effect 
 }
 
 // The wait that leads to the sheet at the end of a minute, or as it is so far in the current one.
-// It can be quicker to give it the result for an earlier minute.
-pub fn State.recall(self, minute: Int, earlier: Frozen<Wait>? = none) -> Wait {
+// It can be quicker if `known` is the wait that led to an earlier minute.
+pub fn State.wait_leading_to(self, minute: Int, known: Frozen<Wait>? = none) -> Wait {
   require @past.earliest <= minute <= @minute
 
   claim @sheet_in(minute) == result.to
 
-  if minute == @minute { Wait(@sheet, 0, @sheet) } else { @past.recall(minute, earlier) }
+  if minute == @minute { Wait(@sheet, 0, @sheet) } else { @past.wait_leading_to(minute, known) }
 }

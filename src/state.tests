@@ -95,7 +95,7 @@ test "the mural agrees with a plain one, square by square" (steps: Steps, speed:
   }
 
   for minute in 0..=minutes {
-    expect_same_squares(state.recall(minute).to, plain.as_of(minute))
+    expect_same_squares(state.wait_leading_to(minute).to, plain.as_of(minute))
   }
 }
 
