@@ -4,10 +4,8 @@
 part past_proofs
 
 import server/store
-import ./history { has_minute, History, Tally }
+import ./history { ends_with, has_minute, History, is_recorded, Tally }
 import ./sheet { Sheet, Wait }
-
-const max_painted_minutes = 1_000
 
 pub type Past {
   pub readonly history: History = History {},
@@ -19,6 +17,7 @@ pub type Past {
   sheets: store.Table<Int, Sheet> = store.Table(),
 }
 
+// Murals on disk have the history under this name, from when it was a list of strokes.
 pub Past is store.Tables { history as "strokes" }
 
 pub fn Past.new() -> Past { Past {} }
@@ -44,16 +43,14 @@ pub fn Past.add_stroke(edit self, minute: Int) {
     }
   }
 
-  is_first = @history.add_stroke(minute)
-  spec counted = @history.tallies
-  if not is_first or @history.tallies.size <= max_painted_minutes { return }
-  _ = @history.tallies.remove(0)
+  has_dropped_oldest = @history.record_stroke(minute)
+  if not has_dropped_oldest { return }
   @earliest = @history.tallies[0].minute
   _ = @sheets.remove_range(:before(@earliest))
   prove every asked in @earliest..minute {
     last_stroke(@history.tallies, asked) == last_stroke(was, asked)
   } by {
-    the_oldest_minute_can_go(counted, asked)
+    the_oldest_minute_can_go(was, asked)
   }
 }
 

@@ -1,21 +1,6 @@
 // Why the kept sheets give back every minute. None of this is in the built program.
 part of past
 
-spec fn ends_with(tallies: [Tally], minute: Int) -> Bool { tallies.last()?.minute == minute }
-
-// Whether `after` counts one more stroke in this minute than `before`. Only a minute's first stroke
-// takes up a place, and then the oldest of 1,000 minutes gives way.
-pub spec fn is_recorded(before: [Tally], after: [Tally], minute: Int) -> Bool {
-  latest = after.last() else return false
-  earlier = after[..after.size - 1]
-  latest.minute == minute
-    and if ends_with(before, minute) {
-      latest.count == before[before.size - 1].count + 1 and earlier == before[..before.size - 1]
-    } else {
-      latest.count == 1 and earlier == if before.size < 1_000 { before } else { before[1..] }
-    }
-}
-
 // The minute of the last stroke up to the end of this minute, or 0 if there's none.
 spec fn last_stroke(tallies: [Tally], minute: Int) -> Int {
   claim result == 0 or (result <= minute and has_minute(tallies, result))

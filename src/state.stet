@@ -102,7 +102,7 @@ fn State.paint(edit self, now: Moment, stroke: Stroke, sent: Int = 0) -> Effect 
   claim if stroke.is_well_formed() { keeps_what_is_under_wax(old @sheet, @sheet) }
 
   // It goes on record once, even if it changed nothing.
-  claim past.is_recorded(old @past.history.tallies, @past.history.tallies, @minute)
+  claim history.is_recorded(old @past.history.tallies, @past.history.tallies, @minute)
 
   // It doesn't put off the paper's next minute, or bring it forward.
   claim if old @minute_began is none {
