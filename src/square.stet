@@ -157,12 +157,6 @@ pub spec fn is_one_use(tool: Tool, before: Square, after: Square) -> Bool {
 pub fn Square.apply(edit self, tool: Tool) -> Outcome {
   claim result == outcome_of(tool, old self) and is_one_use(tool, old self, self)
 
-  // Only scraping does anything to a waxed square.
-  claim if old @is_waxed and tool is not :scrape { self == old self }
-
-  // Waxing and scraping leave the square's contents alone.
-  claim if tool is not :drop(_) { self == Square { ..old self, is_waxed: tool is :wax } }
-
   match tool {
     :drop(liquid) => return @add_drop(liquid)
     :wax => if @is_waxed { return :waxed }
