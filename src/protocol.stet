@@ -97,7 +97,7 @@ pub fn parse(line: [u8]) -> Request {
     ["history"] => :history
     ["help"] => :help
     ["quit"] => :quit
-    [name, ..] if tool_named(name) is some(tool) => :paint(:tool(tool, parse_stroke(words[1..])))
+    [name, ..] if tool_named(name) is some(tool) => :paint(:tool(tool, parse_spots(words[1..])))
     else => fail Mistake.unknown_command
   }
 }
@@ -132,7 +132,7 @@ fn tool_named(name: Str) -> Tool? {
   }
 }
 
-fn parse_stroke(words: [Str]) -> List<Spot> {
+fn parse_spots(words: [Str]) -> List<Spot> {
   match words {
     ["fill", x, y, far_x, far_y] => grid.rectangle(parse_spot(x, y), parse_spot(far_x, far_y))
     [] | ["fill", ..] => fail Mistake.bad_stroke

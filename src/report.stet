@@ -34,7 +34,7 @@ fn of_tool(tool: Tool, outcomes: [Outcome]) -> Text {
   text
 }
 
-fn squares(count: Int) -> Text { count.with_noun("square", "squares") }
+fn squares(count: Int) -> Text { count.with_noun("square") }
 
 const max_history_lines = 20
 
@@ -64,8 +64,8 @@ pub fn of_square(spot: Spot, square: Square) -> Text {
     lines.push("Buffer has absorbed {units(square.absorbed_alkali)} of alkali here.")
   }
 
-  lines.push("A drop of lemon would {effect(square, :lemon)}.")
-  lines.push("A drop of soda would {effect(square, :soda)}.")
+  lines.push("A drop of lemon would {forecast(square, :lemon)}.")
+  lines.push("A drop of soda would {forecast(square, :soda)}.")
   lines.join("\n")
 }
 
@@ -87,7 +87,7 @@ fn contents(square: Square) -> Text {
 }
 
 // Tries the drop on a copy, so that the forecast is what would really happen.
-fn effect(square: Square, liquid: Liquid) -> Text {
+fn forecast(square: Square, liquid: Liquid) -> Text {
   var trial = copy square
   match trial.apply(:drop(liquid)) {
     :waxed => "slide off the wax"
@@ -100,6 +100,4 @@ fn effect(square: Square, liquid: Liquid) -> Text {
   }
 }
 
-fn units(count: Int) -> Text {
-  "{count.with_commas()} {if count == 1 { "unit" } else { "units" }}"
-}
+fn units(count: Int) -> Text { count.with_noun("unit") }
