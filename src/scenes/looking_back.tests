@@ -3,6 +3,7 @@ import tasks
 import server/scenarios { checkpoint, kill, move_clock, set_disk_fault, start }
 import ../main {
   paint_all, paint_fenced_drop, paint_for_half_an_hour, say, start_at_speed, with_server,
+  with_stopped_server,
 }
 
 with scenarios
@@ -127,6 +128,16 @@ const greeting: List<Text> = [
   "12  P P P P P P . P P P P . P P P P . P P P P P m m m . . . . . . . . . . .",
   "13  P P P P P P P P P P P P P P P P P P P P P P P m m m . . . . . . . . . .",
 ]
+
+test "README.md's example runs as shown" {
+  with_stopped_server(() => {
+    start_at_speed(60)
+    _ = scenarios.write_bytes("ann", "{greeting_strokes.join("\n")}\n", 100ms)
+    scenarios.wait(2m)
+    expect say("bob", "look at 120").lines()[8..15].join("\n") == greeting.join("\n")
+    expect say("bob", "replay 0 120 30").ends_with(say("bob", "look at 120"))
+  })
+}
 
 test "README.md's greeting can be caught next morning, though the server was off all night" {
   with_server(() => {
